@@ -1,0 +1,135 @@
+// One household's people, and the places where their lives were written down.
+import ./atlas { Book, Country, Page }
+import ./clerks
+import ./names { Sex, Surname, Trade }
+
+// Nobody younger has a trade, or travels without a parent.
+pub const working_age = 15
+pub const marrying_age = 18
+
+// The elder leaves home with a sibling, and marries. Their child marries the in-law.
+pub type Role = elder | sibling | spouse | child | in_law
+
+pub data Person { given: Text, surname: Surname, sex: Sex, born: Int, trade: Trade }
+
+pub data Cast { elder: Person, sibling: Person, spouse: Person, child: Person, in_law: Person }
+
+pub fn Cast.get(self, role: Role) -> edit Person {
+  match role {
+    :elder => @elder
+    :sibling => @sibling
+    :spouse => @spouse
+    :child => @child
+    :in_law => @in_law
+  }
+}
+
+// The stages of a household's life, in order. `move` counts the sea crossings so far.
+pub table Stage   | book: Book  | move: Int {
+  first_crossing  | :passengers | 1
+  first_lodging   | :boarders   | 1
+  wedding         | :marriages  | 1
+  second_crossing | :passengers | 2
+  second_lodging  | :boarders   | 2
+  third_crossing  | :passengers | 3
+  childs_wedding  | :marriages  | 3
+}
+
+// Who is written down at a stage. At a wedding, the first two marry and the third is the witness.
+pub table party_at(stage: Stage) -> List<Role> {
+  :first_crossing or :first_lodging => [:elder, :sibling]
+  :wedding                          => [:elder, :spouse, :sibling]
+  :second_crossing                  => [:elder, :spouse]
+  :second_lodging                   => [:elder, :spouse, :child]
+  :third_crossing                   => [:child, :spouse]
+  :childs_wedding                   => [:child, :in_law, :spouse]
+}
+
+// The first of a party, who carries the family's surname.
+pub fn Stage.head(self) -> Role { party_at(self)[0] }
+
+// A detail of the party's head that spilled ink has hidden.
+pub type Blot = age | trade
+
+pub type DayOfYear = Int where 0 <= it < 365
+
+// One entry in a book.
+pub data Stop { stage: Stage, page: Page, day: DayOfYear = 0, blot: Blot? = none }
+
+// A household's records may begin and end at any stage, but they never contradict each other.
+pub type Household {
+  pub readonly homeland: Country,
+  pub readonly cast: Cast,
+  pub readonly stops: List<Stop>,
+}
+  claim @stops.size > 0
+  // Time runs forward, so nobody is in two towns in one year.
+  claim every i in 1..@stops.size { @stops[i - 1].page.year < @stops[i].page.year }
+  // Nobody reaches another country without landing at its port.
+  claim every i in 1..@stops.size {
+    town = @stops[i].page.town
+    town.country == @stops[i - 1].page.town.country or town.book == :passengers
+  }
+  // Nobody is written down before they're born.
+  claim every stop in @stops {
+    every role in party_at(stop.stage) { @cast.get(role).born <= stop.page.year }
+  }
+
+// Returns none if these people couldn't have lived these lives.
+pub fn Household.checked(homeland: Country, cast: Cast, stops: [Stop]) -> Household? {
+  if stops.is_empty() or not stops.all(stop => could_attend(cast, stop)) { return none }
+  for i in 1..stops.size {
+    if not could_follow(stops[i - 1], stops[i]) { return none }
+  }
+
+  Household { homeland, cast, stops }
+}
+
+fn could_follow(earlier: Stop, later: Stop) -> Bool {
+  has_sailed = later.page.town.country != earlier.page.town.country
+  Int(later.stage) == Int(earlier.stage) + 1
+    and earlier.page.year < later.page.year
+    and has_sailed == (later.page.town.book == :passengers)
+}
+
+fn could_attend(cast: Cast, stop: Stop) -> Bool {
+  year = stop.page.year
+
+  // A child who had been born would have been listed with the parents.
+  if Int(stop.stage) < Int(Stage.second_lodging) and cast.child.born <= year { return false }
+  stop.page.town.book == stop.stage.book
+    and party_at(stop.stage).all(role => cast.get(role).born <= year - least_age(role, stop.stage))
+}
+
+table least_age(role: Role, stage: Stage) -> Int {
+  :sibling | _                           => working_age
+  _        | :wedding or :childs_wedding => marrying_age
+  :child   | _                           => 0
+  _        | _                           => working_age
+}
+
+// Whether any record has this person. The rest of the cast is no part of the population.
+pub fn Household.has(self, role: Role) -> Bool {
+  @stops.any(stop => party_at(stop.stage).has(role))
+}
+
+// Whether any record has this person beside someone of that given name.
+pub fn Household.keeps_company(self, role: Role, given: Str) -> Bool {
+  @stops.any(stop => {
+    party = party_at(stop.stage)
+    party.has(role) and party.any(other => other != role and @cast.get(other).given == given)
+  })
+}
+
+// A person's surname as their papers had it by the end of this year.
+pub fn Household.spelling(self, role: Role, year: Int) -> Text {
+  towns = @stops
+    .filter(stop => stop.page.year <= year and @copies_name(stop, role))
+    .map(stop => stop.page.town)
+  names.capitalized(clerks.copied_through(@cast.get(role).surname.original(), towns))
+}
+
+// A child inherits the elder's surname with all that clerks have done to it so far.
+fn Household.copies_name(self, stop: Stop, role: Role) -> Bool {
+  party_at(stop.stage).has(role) or (role == :child and stop.page.year < @cast.child.born)
+}

@@ -1,0 +1,40 @@
+// A family that's small enough to work out by hand, for the rules' tests.
+import ./atlas { Page, Town, Year }
+import ./household { Cast, Household, Person, Stage, Stop }
+import ./names { Sex, Stem, Surname, Trade }
+
+pub fn person(given: Str, stem: Stem, sex: Sex, born: Int, trade: Trade) -> Person {
+  Person { given, surname: Surname { stem }, sex, born, trade }
+}
+
+pub fn sample_cast() -> Cast {
+  Cast {
+    elder: person("Anton", :weiss, :male, 1862, :cooper),
+    sibling: person("Ilse", :weiss, :female, 1865, :glover),
+    spouse: person("Rosa", :kietz, :female, 1866, :baker),
+    child: person("Vera", :weiss, :female, 1892, :printer),
+    in_law: person("Hugo", :thiel, :male, 1890, :miller),
+  }
+}
+
+pub fn stop(stage: Stage, town: Town, year: Year) -> Stop {
+  Stop { stage, page: Page { town, year } }
+}
+
+pub fn sample_stops() -> List<Stop> {
+  [
+    stop(:first_crossing, :skarhaven, 1884),
+    stop(:first_lodging, :dunmarrow, 1885),
+    stop(:wedding, :kirkallow, 1888),
+    stop(:second_crossing, :belancre, 1890),
+    stop(:second_lodging, :fontaube, 1893),
+    stop(:third_crossing, :gullwick, 1901),
+    stop(:childs_wedding, :abbotsmere, 1914),
+  ]
+}
+
+pub fn household_of(cast: Cast, stops: [Stop]) -> Household {
+  Household.checked(:estravia, cast, stops) else panic("the sample isn't consistent")
+}
+
+pub fn sample_family() -> Household { household_of(sample_cast(), sample_stops()) }
