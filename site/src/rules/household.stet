@@ -1,4 +1,5 @@
 // One household's people, and the places where their lives were written down.
+import json { Json }
 import ./atlas { Book, Country, Page }
 import ./clerks
 import ./names { Sex, Surname, Trade }
@@ -9,6 +10,8 @@ pub const marrying_age = 18
 
 // The elder leaves home with a sibling, and marries. Their child marries the in-law.
 pub type Role = elder | sibling | spouse | child | in_law
+
+pub Role is Json
 
 pub data Person { given: Text, surname: Surname, sex: Sex, born: Int, trade: Trade }
 
@@ -34,6 +37,8 @@ pub table Stage   | book: Book  | move: Int {
   third_crossing  | :passengers | 3
   childs_wedding  | :marriages  | 3
 }
+
+pub Stage is Json
 
 // Who is written down at a stage. At a wedding, the first two marry and the third is the witness.
 pub table party_at(stage: Stage) -> List<Role> {
@@ -106,6 +111,10 @@ table least_age(role: Role, stage: Stage) -> Int {
   _        | :wedding or :childs_wedding => marrying_age
   :child   | _                           => 0
   _        | _                           => working_age
+}
+
+pub fn Household.stop_at(self, stage: Stage) -> Stop? {
+  @stops.first_where(stop => stop.stage == stage)
 }
 
 // Whether any record has this person. The rest of the cast is no part of the population.

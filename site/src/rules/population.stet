@@ -1,0 +1,71 @@
+// Everyone in the archives. Every page is read out of these same households.
+import json { Json }
+import ./atlas { Page }
+import ./household { Household, Role, Stop }
+import ./records { Fact, Line, Paper }
+
+pub data Population { households: List<Household> }
+
+pub data PersonId { household: Int, role: Role }
+
+pub data Record { household: Int, paper: Paper }
+
+// One person's line in one record.
+pub data Mention { record: Record, role: Role }
+
+pub Record is Json
+pub Mention is Json
+
+pub fn Mention.person(self) -> PersonId { PersonId { household: @record.household, role: @role } }
+
+pub fn Record.mentions(self) -> List<Mention> {
+  @paper.described().map(role => Mention { record: self, role })
+}
+
+pub fn Record.head(self) -> Mention { Mention { record: self, role: @paper.stage().head() } }
+
+pub fn Population.line(self, mention: Mention) -> Line? {
+  claim if result is some(line) { @fits(mention.person(), line.facts()) }
+
+  home = try @households.get(mention.record.household)
+  records.read_line(home, mention.record.paper, mention.role)
+}
+
+// Where a record is in the books. A suitcase or a letter isn't in any.
+pub fn Population.stop(self, record: Record) -> Stop? {
+  :entry(stage) = record.paper else return none
+  (try @households.get(record.household)).stop_at(stage)
+}
+
+// The entries on a page, in order of date.
+pub fn Population.entries_on(self, page: Page) -> List<Record> {
+  var found = List<(Int, Record)>()
+  for index, home in @households {
+    for stop in home.stops {
+      if stop.page != page { continue }
+      found.push((stop.day, Record { household: index, paper: :entry(stop.stage) }))
+    }
+  }
+
+  found.sorted_by(((day, _)) => day).map(((_, record)) => record)
+}
+
+// Whether there is such a person, and all of these facts are true of them.
+pub fn Population.fits(self, id: PersonId, facts: [Fact]) -> Bool {
+  home = @households.get(id.household) else return false
+  facts.all(fact => fact.is_true_of(home, id.role)) and home.has(id.role)
+}
+
+pub fn Population.all_who_fit(self, facts: [Fact]) -> List<PersonId> {
+  claim every id: PersonId { result.has(id) == @fits(id, facts) }
+
+  var found = List<PersonId>()
+  for index in 0..@households.size {
+    invariant every id: PersonId { found.has(id) == (id.household < index and @fits(id, facts)) }
+
+    members = Role.all.map(role => PersonId { household: index, role })
+    found += members.filter(id => @fits(id, facts))
+  }
+
+  found
+}

@@ -1,0 +1,112 @@
+// What is written down about a household, and the facts that a reader can take from it.
+import json { Json }
+import ./atlas
+import ./household { Household, Role, Stage, Stop, party_at }
+import ./names { Stem, Surname, Trade }
+
+// Besides its entries in the books, a household may leave a suitcase or write to claim one.
+pub type Paper = suitcase | entry(Stage) | letter
+
+pub Paper is Json
+
+// The stage that a household has to have reached for the paper to exist.
+pub fn Paper.stage(self) -> Stage {
+  match self {
+    :suitcase => :first_crossing
+    :entry(stage) => stage
+    :letter => :childs_wedding
+  }
+}
+
+// Everyone whose given name is on the paper.
+fn Paper.named(self) -> List<Role> {
+  if self == :letter { [:child, :in_law] } else { party_at(@stage()) }
+}
+
+// Those of them who have a line of their own.
+pub fn Paper.described(self) -> List<Role> {
+  if self is :entry(stage) { party_at(stage) } else { [@stage().head()] }
+}
+
+// One person, as one paper has them.
+pub data Line {
+  given: Text,
+  surname: Surname,
+  spelling: Text,
+  is_torn: Bool,  // Only the stem of the surname can be read.
+  year: Int,
+  age: Int?,
+  trade: Trade?,
+  companions: List<Text>,
+}
+
+pub type Fact =
+  | given(Text)
+  | stem(Stem)
+  | surname(Surname)
+  | born(Int)
+  | trade(Trade)
+  | companion(Text)
+
+pub fn Line.facts(self) -> List<Fact> {
+  var facts: List<Fact> = [:given(@given), :stem(@surname.stem)]
+  if not @is_torn { facts.push(:surname(@surname)) }
+  if @age is some(age) { facts.push(:born(@year - age)) }
+  if @trade is some(trade) { facts.push(:trade(trade)) }
+  facts + @companions.map(given => Fact.companion(given))
+}
+
+pub fn Fact.is_true_of(self, home: Household, role: Role) -> Bool {
+  person = home.cast.get(role)
+  match self {
+    :given(given) => person.given == given
+    :stem(stem) => person.surname.stem == stem
+    :surname(surname) => person.surname == surname
+    :born(year) => person.born == year
+    :trade(trade) => person.trade == trade
+    :companion(given) => home.keeps_company(role, given)
+  }
+}
+
+// Returns none if the household has no such paper, or this person has no line on it.
+pub fn read_line(home: Household, paper: Paper, role: Role) -> Line? {
+  // A record may leave things out, but it never says anything false.
+  claim if result is some(line) {
+    home.has(role) and line.facts().all(fact => fact.is_true_of(home, role))
+  }
+
+  stop = try home.stop_at(paper.stage())
+  if not paper.described().has(role) { return none }
+  person = home.cast.get(role)
+  year = year_of(home, paper, stop)
+  age = year - person.born
+  blot = if paper is :entry(stage) and role == stage.head() { stop.blot } else { none }
+  is_torn = paper == :suitcase
+  Line {
+    given: person.given,
+    surname: person.surname,
+    spelling: if is_torn {
+      names.capitalized(person.surname.stem.name)
+    } else {
+      home.spelling(role, year)
+    },
+    is_torn,
+    year,
+    age: if blot is some(:age) { none } else { age },
+    trade: if blot is some(:trade) or age < household.working_age { none } else { person.trade },
+    companions: paper.named()
+      .filter(other => other != role)
+      .map(other => home.cast.get(other).given),
+  }
+}
+
+fn year_of(home: Household, paper: Paper, stop: Stop) -> Int {
+  match paper {
+    // The suitcase was a present for coming of age.
+    :suitcase => home.cast.elder.born + household.marrying_age
+    :entry(_) => stop.page.year
+    :letter => atlas.present_year
+  }
+}
+
+pub fn Line.name(self) -> Text { "{@given} {@spelling}{if @is_torn { "…" } else { "" }}" }
