@@ -1,0 +1,65 @@
+// Decides whether two lines have been shown to be about one person.
+import json { Json }
+import ./population { Mention, PersonId, Population }
+import ./records { Fact, Line }
+
+// `from` is already in the chain, and `to` is the line that's being pinned to it.
+pub data Link { from: Mention, to: Mention }
+
+pub Link is Json
+
+pub type Verdict = accepted | contradicted | inconclusive(namesakes: Int)
+
+pub fn shared_facts(a: Line, b: Line) -> List<Fact> {
+  claim every fact: Fact {
+    result.has(fact) == (a.facts().has(fact) and b.facts().has(fact))
+  }
+
+  others = b.facts()
+  a.facts().filter(fact => others.has(fact))
+}
+
+// Different companions are no contradiction, since people part and meet.
+pub fn are_at_odds(a: Fact, b: Fact) -> Bool {
+  match (a, b) {
+    (:given(_), :given(_)) | (:stem(_), :stem(_)) | (:surname(_), :surname(_)) => a != b
+    (:born(_), :born(_)) | (:trade(_), :trade(_)) => a != b
+    else => false
+  }
+}
+
+pub fn contradict(a: Line, b: Line) -> Bool {
+  others = b.facts()
+  a.facts().any(fact => others.any(other => are_at_odds(fact, other)))
+}
+
+// The brief's rule: what both records say fits nobody else in the whole population.
+pub spec fn excludes_every_namesake(people: Population, link: Link) -> Bool {
+  a = people.line(link.from) else return false
+  b = people.line(link.to) else return false
+  every id: PersonId {
+    id == link.from.person() or not people.fits(id, shared_facts(a, b))
+  }
+}
+
+// Returns none if either line doesn't exist. It never asks who `link.to` really is, so a lucky
+// guess is refused like any other.
+pub fn judge(people: Population, link: Link) -> Verdict? {
+  claim (result is some(:accepted)) == excludes_every_namesake(people, link)
+
+  // Two different people are never taken for one.
+  claim if result is some(:accepted) { link.to.person() == link.from.person() }
+
+  // A player who has found the right person is never told that the records disagree.
+  claim if result is some(:contradicted) { link.to.person() != link.from.person() }
+
+  a = try people.line(link.from)
+  b = try people.line(link.to)
+  shared = shared_facts(a, b)
+  prove people.fits(link.to.person(), shared)
+  if contradict(a, b) { return :contradicted }
+  namesakes = people.all_who_fit(shared).filter(id => id != link.from.person())
+  if namesakes.is_empty() { return :accepted }
+  prove namesakes[0] != link.from.person() and people.fits(namesakes[0], shared)
+  :inconclusive(namesakes.size)
+}
