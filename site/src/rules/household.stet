@@ -117,6 +117,10 @@ pub fn Household.stop_at(self, stage: Stage) -> Stop? {
   @stops.first_where(stop => stop.stage == stage)
 }
 
+pub fn Household.stop_after(self, earlier: Stop) -> Stop? {
+  @stops.first_where(stop => stop.page.year > earlier.page.year)
+}
+
 // Whether any record has this person. The rest of the cast is no part of the population.
 pub fn Household.has(self, role: Role) -> Bool {
   @stops.any(stop => party_at(stop.stage).has(role))

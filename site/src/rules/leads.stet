@@ -1,0 +1,81 @@
+// The remark beside an entry, which says in a roundabout way when its people next turn up.
+import ./household { Household, Stage, Stop }
+
+// The almanac's memorable years.
+pub table Landmark | year: Int | title: Str {
+  frost            | 1883      | "the Great Frost"
+  comet            | 1887      | "the Comet"
+  herring          | 1891      | "the Herring Glut"
+  eclipse          | 1895      | "the Eclipse"
+  flood            | 1899      | "the Spring Flood"
+  balloon          | 1903      | "the Balloon Race"
+  strike           | 1907      | "the Dock Strike"
+  whale            | 1911      | "the White Whale"
+  drought          | 1915      | "the Long Drought"
+  fair             | 1919      | "the Five Flags Fair"
+  wireless         | 1923      | "the First Wireless"
+}
+
+pub type When =
+  | years_later(Int)
+  | at_age(Int)  // The age of whoever heads the next entry.
+  | near(landmark: Landmark, years_after: Int)
+
+pub data Lead { stage: Stage, when: When }
+
+// The year that a careful reader would work out.
+pub spec fn meant_year(lead: Lead, home: Household, stop: Stop) -> Int {
+  match lead.when {
+    :years_later(years) => stop.page.year + years
+    :at_age(age) => home.cast.get(lead.stage.head()).born + age
+    :near(landmark, years_after) => landmark.year + years_after
+  }
+}
+
+pub fn lead_from(home: Household, stop: Stop) -> Lead? {
+  claim match (result, home.stop_after(stop)) {
+    (some(lead), some(next)) =>
+      lead.stage == next.stage and meant_year(lead, home, stop) == next.page.year
+    (none, none) => true
+    else => false
+  }
+
+  next = try home.stop_after(stop)
+  year = next.page.year
+  nearest = Landmark.all.min_by(landmark => (year - landmark.year).abs()) else panic("no almanac")
+
+  // A first remark is a plain one. After that the date picks the wording, as good as at random.
+  wording = if stop.stage == :first_crossing { 0 } else { stop.day % 5 }
+  when: When = match wording {
+    0 => :years_later(year - stop.page.year)
+    1 | 2 => :at_age(year - home.cast.get(next.stage.head()).born)
+    else => :near(nearest, year - nearest.year)
+  }
+
+  Lead { stage: next.stage, when }
+}
+
+pub fn remark(home: Household, stop: Stop) -> Text {
+  lead = lead_from(home, stop) else return "Settled in this country."
+  head = home.cast.get(lead.stage.head()).given
+  when = lead.when.text(head)
+  match lead.stage {
+    :first_lodging | :second_lodging => "Went inland to lodge {when}."
+    :wedding => "Left for {head}'s wedding {when}."
+    :first_crossing | :second_crossing => "The couple sailed abroad {when}."
+    :third_crossing => "{home.cast.elder.given} died here. The others sailed abroad {when}."
+    :childs_wedding => "Papers sent on for the child's wedding {when}."
+  }
+}
+
+fn When.text(self, head: Str) -> Text {
+  match self {
+    :years_later(years) => "{years.with_noun("year", "years")} later"
+    :at_age(age) => "when {head} was {age}"
+    :near(landmark, 0) => "in the year of {landmark.title}"
+    :near(landmark, years) => {
+      side = if years > 0 { "after" } else { "before" }
+      "{years.abs().with_noun("year", "years")} {side} {landmark.title}"
+    }
+  }
+}

@@ -1,0 +1,29 @@
+import ./samples { household_of, sample_cast, sample_stops }
+
+fn remarks_on(day: household.DayOfYear) -> List<Text> {
+  home = household_of(sample_cast(), sample_stops().map(stop => Stop { ..stop, day }))
+  home.stops.map(stop => remark(home, stop))
+}
+
+test "a remark can count the years" {
+  expect remarks_on(0) == [
+    "Went inland to lodge 1 year later.",
+    "Left for Anton's wedding 3 years later.",
+    "The couple sailed abroad 2 years later.",
+    "Went inland to lodge 3 years later.",
+    "Anton died here. The others sailed abroad 8 years later.",
+    "Papers sent on for the child's wedding 13 years later.",
+    "Settled in this country.",
+  ]
+}
+
+test "a remark can give an age" {
+  expect remarks_on(1)[1] == "Left for Anton's wedding when Anton was 26."
+  expect remarks_on(1)[4] == "Anton died here. The others sailed abroad when Vera was 9."
+}
+
+test "a remark can go by the almanac" {
+  expect remarks_on(3)[1] == "Left for Anton's wedding 1 year after the Comet."
+  expect remarks_on(3)[2] == "The couple sailed abroad 1 year before the Herring Glut."
+  expect When.near(:whale, 0).text("Vera") == "in the year of the White Whale"
+}
