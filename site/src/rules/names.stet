@@ -40,6 +40,10 @@ pub fn capitalized(word: Str) -> Text {
 
 pub type Sex = female | male
 
+pub fn Sex.other(self) -> Sex {
+  if self == :female { :male } else { :female }
+}
+
 const female_names: List<Text> = [
   "Ada", "Berta", "Clara", "Dora", "Edda", "Frida", "Greta", "Hanna", "Ilse", "Lena", "Marta",
   "Nadia", "Olga", "Petra", "Rosa", "Selma", "Tilda", "Una", "Vera", "Zofia",
