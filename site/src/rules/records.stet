@@ -18,6 +18,15 @@ pub fn Paper.stage(self) -> Stage {
   }
 }
 
+// Its place in a life: 0 for the suitcase, then the entries, and then the letter.
+pub fn Paper.order(self) -> Int {
+  match self {
+    :suitcase => 0
+    :entry(stage) => Int(stage) + 1
+    :letter => Stage.all.size + 1
+  }
+}
+
 // Everyone whose given name is on the paper.
 fn Paper.named(self) -> List<Role> {
   if self == :letter { [:child, :in_law] } else { party_at(@stage()) }

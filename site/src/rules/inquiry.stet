@@ -1,0 +1,81 @@
+// A player's progress on one suitcase: the pages they've asked for, and the chain they've pinned.
+import json { Json }
+import ./atlas { Page }
+import ./evidence { Link, Verdict }
+import ./population { Population, Record }
+
+pub const allowance = 10
+
+// The household that the suitcase belongs to comes first in its population.
+pub const family = 0
+pub const suitcase = Record { household: family, paper: :suitcase }
+
+pub type Inquiry {
+  pub readonly pages: List<Page> = [],
+  pub readonly links: List<Link> = [],
+  pub readonly has_blundered: Bool = false,
+  pub readonly was_helped: Bool = false,
+}
+  claim @pages.size <= allowance
+  // No stranger's record ever gets into the chain, so no stranger is given the suitcase.
+  claim every link in @links { link.to.record.household == family }
+
+pub Inquiry is Json
+
+pub fn Inquiry.new() -> Inquiry { Inquiry {} }
+
+pub fn Inquiry.requests_left(self) -> Int { allowance - @pages.size }
+
+pub fn Inquiry.is_pinned(self, record: Record) -> Bool {
+  record == suitcase or @links.any(link => link.to.record == record)
+}
+
+pub fn Inquiry.is_solved(self) -> Bool {
+  claim result == @is_pinned(Record { household: family, paper: :letter })
+
+  @links.any(link => link.to.record.paper == :letter)
+}
+
+// Returns whether the player now holds the page.
+pub fn Inquiry.request(edit self, page: Page) -> Bool {
+  // A new page costs one request, and one that's already held costs nothing.
+  spec is_bought = old (not @pages.has(page) and @pages.size < allowance and not @is_solved())
+  claim if is_bought { @pages == old @pages + [page] } else { @pages == old @pages }
+  claim @links == old @links and result == @pages.has(page)
+
+  if @pages.has(page) { return true }
+  if @requests_left() == 0 or @is_solved() { return false }
+  @pages.push(page)
+  true
+}
+
+// Letters are free to read, but an entry has to be on a page that was requested.
+pub fn Inquiry.can_read(self, people: Population, record: Record) -> Bool {
+  stop = people.stop(record) else return record.paper == :letter
+  @pages.has(stop.page)
+}
+
+// Returns none unless the link goes from the chain to a new record that the player can read.
+pub fn Inquiry.pin(edit self, people: Population, link: Link) -> Verdict? {
+  spec is_in_reach = old (@is_pinned(link.from.record) and @can_read(people, link.to.record))
+  spec is_needed = old (not @is_pinned(link.to.record) and not @is_solved())
+  claim (result is some(:accepted))
+    == (is_in_reach and is_needed and evidence.excludes_every_namesake(people, link))
+  claim if result is some(:accepted) { @links == old @links + [link] } else { @links == old @links }
+  claim @pages == old @pages
+
+  if not @is_pinned(link.from.record) or not @can_read(people, link.to.record) { return none }
+  if @is_pinned(link.to.record) or @is_solved() { return none }
+  verdict = try evidence.judge(people, link)
+  if verdict == :accepted { @links.push(link) }
+  if verdict == :contradicted { @has_blundered = true }
+  verdict
+}
+
+pub fn Inquiry.note_hint(edit self) { @was_helped = true }
+
+// The chain in the order of the family's life, whatever order it was pinned in.
+pub fn Inquiry.chain(self) -> List<Link> { @links.sorted_by(link => link.to.record.paper.order()) }
+
+// The record that the search goes on from.
+pub fn Inquiry.latest(self) -> Record { @chain().last()?.to.record else suitcase }
