@@ -121,6 +121,8 @@ pub fn Household.stop_after(self, earlier: Stop) -> Stop? {
   @stops.first_where(stop => stop.page.year > earlier.page.year)
 }
 
+pub fn Household.is_on(self, page: Page) -> Bool { @stops.any(stop => stop.page == page) }
+
 // Whether any record has this person. The rest of the cast is no part of the population.
 pub fn Household.has(self, role: Role) -> Bool {
   @stops.any(stop => party_at(stop.stage).has(role))

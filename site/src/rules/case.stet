@@ -1,0 +1,55 @@
+// One suitcase's puzzle, which can exist only if it can be won.
+import ./evidence { Link }
+import ./household { Household, Stage }
+import ./inquiry { Inquiry }
+import ./population { Population, Record }
+import ./records { Paper }
+
+pub type Case {
+  pub readonly people: Population,
+  pub readonly letters: List<Record>,
+  pub readonly true_chain: List<Link>,
+}
+  // Following the true chain wins, in a game that has only the usual allowance.
+  claim follow(@people, @true_chain).is_solved()
+
+// Returns none if the family can't be traced through this population.
+pub fn Case.checked(take people: Population, letters: [Record]) -> Case? {
+  papers = [Paper.suitcase] + Stage.all.map(stage => Paper.entry(stage)) + [Paper.letter]
+  trail = papers.map(paper => Record { household: inquiry.family, paper })
+  var true_chain = List<Link>()
+  for i in 1..trail.size {
+    true_chain.push(try find_link(people, trail[i - 1], trail[i]))
+  }
+
+  if not follow(people, true_chain).is_solved() { return none }
+  Case { people, letters, true_chain }
+}
+
+fn find_link(people: Population, earlier: Record, later: Record) -> Link? {
+  for to in later.mentions() {
+    from = earlier.mentions().first_where(mention => mention.role == to.role) else continue
+    link = Link { from, to }
+    if evidence.judge(people, link) is some(:accepted) { return link }
+  }
+
+  none
+}
+
+// Plays a new game as a player would, asking for each link's page and then pinning it.
+pub fn follow(people: Population, chain: [Link]) -> Inquiry {
+  var game = Inquiry()
+  for link in chain {
+    if people.stop(link.to.record) is some(stop) { _ = game.request(stop.page) }
+    _ = game.pin(people, link)
+  }
+
+  game
+}
+
+pub fn Case.family(self) -> read Household { @people.households[inquiry.family] }
+
+// The link that would take this game further, or none if it's won.
+pub fn Case.next_link(self, game: Inquiry) -> Link? {
+  @true_chain.first_where(link => link.from.record == game.latest())
+}

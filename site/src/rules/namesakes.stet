@@ -1,0 +1,80 @@
+// Makes unrelated households that are easy to mistake for the family.
+import random { Rng }
+import ./atlas { Page }
+import ./household { Cast, Household, Person, Role, Stage, Stop, party_at }
+import ./lives { Course, Lineage }
+import ./names { Trade }
+
+// The one thing by which the head of such a household gives it away.
+pub type Difference = age | trade | company | surname
+
+// A difference is fair only if the player can know better by then. The suitcase has just half of
+// the surname, and the child's trade is first written down at their wedding.
+pub table fair_differences(stage: Stage) -> List<Difference> {
+  :first_crossing or :first_lodging or :wedding => [:age, :trade, :company]
+  :second_crossing or :second_lodging           => [:age, :trade, :company, :surname]
+  :third_crossing or :childs_wedding            => [:age, :company, :surname]
+}
+
+// A household that resembles the family on this page, and shares no other page with it. Returns
+// none if chance doesn't come up with one.
+pub fn lookalike(
+  edit rng: Rng,
+  family: Household,
+  stage: Stage,
+  page: Page,
+  difference: Difference,
+) -> Household? {
+  for _ in 0..100 {
+    course = lives.course_through(edit rng, stage, page)
+    cast = lookalike_cast(edit rng, family.cast, course, stage, difference)
+    var stops = lives.stops_along(edit rng, course)
+    if stops.any(stop => stop.page != page and family.is_on(stop.page)) { continue }
+    for edit stop in stops {
+      if stop.stage == stage and hides(stop, difference) { stop.blot = none }
+    }
+
+    if Household.checked(course.countries[0], cast, stops) is some(home) { return home }
+  }
+
+  none
+}
+
+fn hides(stop: Stop, difference: Difference) -> Bool {
+  (stop.blot, difference) is (some(:age), :age) | (some(:trade), :trade)
+}
+
+fn lookalike_cast(
+  edit rng: Rng,
+  real: Cast,
+  course: Course,
+  stage: Stage,
+  difference: Difference,
+) -> Cast {
+  surname = if difference == :surname { real.elder.surname.twin() } else { real.elder.surname }
+  lineage = Lineage { surname, elder: real.elder.sex, child: real.child.sex }
+  var cast =
+    lives.cast_for(edit rng, course, lineage, avoided: Role.all.map(role => real.get(role).given))
+  for role in party_at(stage) {
+    if role == stage.head() {
+      cast.get(role) = varied(edit rng, real.get(role), difference)
+    } else if difference != :company {
+      // Companions always differ in something, so the family's own can settle a blotted entry.
+      is_by_age = role == :child or rng.below(2) == 0
+      cast.get(role) = varied(edit rng, real.get(role), if is_by_age { :age } else { :trade })
+    }
+
+    if role is :elder | :sibling | :child { cast.get(role).surname = surname }
+  }
+
+  cast
+}
+
+fn varied(edit rng: Rng, take person: Person, difference: Difference) -> Person {
+  if difference == :age { person.born += lives.pick(edit rng, [-4, -3, -2, -1, 2, 3]) }
+  if difference == :trade {
+    person.trade = lives.pick(edit rng, Trade.all.filter(trade => trade != person.trade))
+  }
+
+  person
+}
