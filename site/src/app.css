@@ -2,7 +2,24 @@
 h1 { color: var(--paper) }
 main { padding: 0; min-width: 0 }
 
+.folder-tabs { gap: 3px; margin: 0; padding: 0; border: 0; box-shadow: none; background: none }
+
+.folder-tabs :global([role="tab"]) {
+  margin: 0;
+  padding: 0.45rem 1.25rem;
+  border: 0;
+  border-radius: 8px 8px 0 0;
+  background: #c2ae82;
+  box-shadow: inset 0 -6px 6px -5px #0005;
+  color: var(--ink);
+  font-size: 1rem;
+  outline-offset: -4px;
+}
+
+.folder-tabs :global([role="tab"][aria-selected="true"]) { background: #f1e6cd; box-shadow: none; font-weight: 600 }
+
 .folder {
+  margin: 0;
   padding: 1.25rem 1.5rem 1.5rem;
   border-radius: 0 6px 6px 6px;
   background: var(--paper);
@@ -11,5 +28,6 @@ main { padding: 0; min-width: 0 }
 
 @media (max-width: 40rem) {
   .office { padding: 0.75rem 0.5rem }
+  .folder-tabs :global([role="tab"]) { flex: 1; justify-content: center; padding-inline: 0.25rem }
   .folder { padding: 0.75rem; border-radius: 0 0 6px 6px }
 }

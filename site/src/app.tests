@@ -1,4 +1,5 @@
 import test_tabs { css, open_tab }
+import ./rules/atlas { Town }
 
 with test_tabs
 
@@ -18,4 +19,12 @@ test "the suitcase's drawing and its description give the same clues" {
   }
 
   expect tab.attribute(css(".suitcase .flag"), "aria-label") == "Flag with a gold diamond on red"
+}
+
+test "the map has every town, house and flag that a label could point to" {
+  tab = open_tab("/")
+  tab.click("Map")
+  expect tab.texts(css(".chart .town")) == Town.all.map(town => "{town.title}")
+  expect tab.texts(css(".chart .house")).has("The Silver Thimble")
+  expect tab.count(css(".chart .house")) == 5 and tab.count(css(".chart .flag")) == 5
 }
