@@ -1,5 +1,4 @@
 .office { max-width: 88rem; margin: 0 auto; padding: 1rem 1.5rem 2rem; background: none; color: var(--ink) }
-h1 { color: var(--paper) }
 main { padding: 0; min-width: 0 }
 
 .folder-tabs { gap: 3px; margin: 0; padding: 0; border: 0; box-shadow: none; background: none }

@@ -1,13 +1,15 @@
 import widgets/tabs
 import ./desk { Screen }
-import ./views/chart { Chart }
 import ./views/label_art { SharedArt }
+import ./views/map_room { MapRoom }
+import ./views/masthead { Masthead }
+import ./views/reading_room { ReadingRoom }
 import ./views/suitcase { Suitcase }
 
 view Page() {
   <div class="office light">
     <SharedArt/>
-    <header><h1>"The Unclaimed Suitcase"</h1></header>
+    <Masthead/>
     <main><Folder/></main>
   </div>
 }
@@ -26,7 +28,8 @@ view Folder() {
   <tabs.Panel id="screens" class="folder">
     match desk.screen {
       :suitcase => <Suitcase/>
-      :map => <Chart route={[]}/>
+      :map => <MapRoom/>
+      :pages => <ReadingRoom/>
     }
   </tabs.Panel>
 }

@@ -1,12 +1,43 @@
 // The game in progress, and what the player is looking at.
-import ./rules/deal
+import json { Json }
+import storage
+import ./rules/atlas { Page }
+import ./rules/deal { CaseNumber }
+import ./rules/inquiry { Inquiry }
+
+// A case is dealt again from its number, so only the player's own moves are saved.
+data Progress { number: CaseNumber = 1, games: Map<Int, Inquiry> = Map() }
+
+Progress is Json
 
 pub table Screen | title: Str {
   suitcase       | "Suitcase"
   map            | "Map"
+  pages          | "Pages"
 }
 
-pub live puzzle = deal.deal(1)
+live progress = storage.slot("progress", Progress {})
+
+pub live number = @progress.value.number
+pub live puzzle = deal.deal(@number)
+pub live game: Inquiry = @progress.value.games.get(@number) else Inquiry()
+
 pub var screen = Screen.suitcase
+var chosen_page: Page? = none
+
+// Another tab may have started the case again, and taken the chosen page away.
+pub live open_page: Page? =
+  @game.pages.first_where(page => page == @chosen_page) else @game.pages.last()
 
 pub fn show(next: Screen) { @screen = next }
+
+pub fn turn_to(page: Page) {
+  @chosen_page = page
+  show(:pages)
+}
+
+pub fn request(page: Page) {
+  case_number = @number
+  is_held = @progress.change(it => it.games.get_or_insert(case_number, Inquiry()).request(page))
+  if is_held { turn_to(page) }
+}

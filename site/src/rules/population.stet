@@ -1,4 +1,5 @@
 // Everyone in the archives. Every page is read out of these same households.
+import fields
 import json { Json }
 import ./atlas { Page }
 import ./household { Household, Role, Stop }
@@ -15,6 +16,7 @@ pub data Mention { record: Record, role: Role }
 
 pub Record is Json
 pub Mention is Json
+pub Mention is fields.Fields
 
 pub fn Mention.person(self) -> PersonId { PersonId { household: @record.household, role: @role } }
 

@@ -1,7 +1,7 @@
 // What is written down about a household, and the facts that a reader can take from it.
 import json { Json }
 import ./atlas
-import ./household { Household, Role, Stage, Stop, party_at }
+import ./household { Blot, Household, Role, Stage, Stop, party_at }
 import ./names { Stem, Surname, Trade }
 
 // Besides its entries in the books, a household may leave a suitcase or write to claim one.
@@ -46,6 +46,7 @@ pub data Line {
   year: Int,
   age: Int?,
   trade: Trade?,
+  blot: Blot?,
   companions: List<Text>,
 }
 
@@ -103,6 +104,7 @@ pub fn read_line(home: Household, paper: Paper, role: Role) -> Line? {
     year,
     age: if blot is some(:age) { none } else { age },
     trade: if blot is some(:trade) or age < household.working_age { none } else { person.trade },
+    blot,
     companions: paper.named()
       .filter(other => other != role)
       .map(other => home.cast.get(other).given),

@@ -1,0 +1,26 @@
+// A line's age and trade, with a blot wherever one has been lost.
+import ../rules/clerks { Clerk }
+import ../rules/records { Line }
+
+pub view AgeOf(line: Line) {
+  if line.age is some(age) { "{age}" } else { <InkBlot/> }
+}
+
+pub view TradeOf(line: Line) {
+  if line.blot is some(:trade) { <InkBlot/> } else { {line.trade?.name else "—"} }
+}
+
+view InkBlot() {
+  <svg class="blot" viewBox="0 0 40 20" role="img" aria-label="blotted out">
+    <path d="M5 9C2 3 11 2 14 5c3-6 9-4 10-1 7-3 12 2 8 6 5 5-3 9-8 6-3 5-9 3-10 0-6 3-14-3-9-7z"/>
+    <circle cx="37" cy="4" r="1.6"/>
+    <circle cx="2" cy="17" r="1.2"/>
+  </svg>
+}
+
+pub view Habits(clerk: Clerk) {
+  for i, habit in clerk.habits key i {
+    if i > 0 { " and " }
+    <b class="letters-written">{habit.writes}</b>" for "<b class="letters-written">{habit.sees}</b>
+  }
+}

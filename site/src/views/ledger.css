@@ -1,0 +1,37 @@
+.ledger {
+  padding: 0.9rem 1.1rem 1rem;
+  border-left: 0.7rem solid var(--binding);
+  border-radius: 3px;
+  background: linear-gradient(90deg, #0002, transparent 1.2rem) #fcf6e4;
+  box-shadow: 2px 2px 0 var(--old-paper), 4px 4px 0 var(--rule), 4px 6px 12px #0003;
+}
+
+.passengers { --binding: #2b4468 }
+.boarders { --binding: #3c5f3f }
+.marriages { --binding: #7a2b30 }
+
+header { --kicker: var(--binding); display: flex; flex-wrap: wrap; justify-content: space-between; gap: 0.25rem 1rem; margin-bottom: 0.5rem }
+.clerk { font-size: 0.95rem; color: var(--faded-ink) }
+
+.lines { border: 0; border-radius: 0; background: none; box-shadow: none }
+.lines :global(th) { height: auto; padding: 0.3rem 0.6rem; border-block: 3px double var(--binding); background: none; font: 600 0.75rem var(--font-typed); text-transform: uppercase; color: var(--binding) }
+
+.ledger tr { --row-background: transparent }
+.ledger td { height: auto; box-shadow: none; padding: 0.1rem 0.6rem; border: 0; border-right: 1px solid #c0605240; background: none; font-size: 1.05rem; font-style: italic; color: var(--blue-ink) }
+.ledger .first td { border-top: 1px solid var(--rule) }
+.ledger :is(td.date, td.standing) { font-size: 0.9rem; color: var(--faded-ink) }
+.ledger td.remark { width: 34%; border-right: 0; font-size: 0.92rem; line-height: 1.2; white-space: normal; color: var(--faded-ink) }
+
+@media (prefers-reduced-motion: no-preference) {
+  .ledger { animation: arrive 0.35s ease-out }
+}
+
+@keyframes arrive {
+  from { opacity: 0; translate: 0 0.75rem }
+}
+
+@media (max-width: 40rem) {
+  .ledger { padding: 0.6rem 0.3rem 0.6rem 0.4rem; border-left-width: 0.3rem }
+  .ledger td, .lines :global(th) { padding-inline: 0.25rem }
+  .ledger td { font-size: 0.95rem }
+}

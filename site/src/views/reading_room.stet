@@ -1,0 +1,22 @@
+// The pages that the player has requested.
+import ../desk
+import ./ledger { Ledger }
+
+pub view ReadingRoom() {
+  if desk.open_page is some(open) {
+    <div class="shelf" role="group" aria-label="Your pages">
+      for page in desk.game.pages key page.title() {
+        <button class="small" aria-pressed={page == open} on.click={desk.turn_to(page)}>
+          {page.title()}
+        </button>
+      }
+    </div>
+    <Ledger key={open.title()} page={open}/>
+  } else {
+    <div class="empty">
+      <h2>"No pages yet"</h2>
+      <p>"The pages that you request are kept here, and reading one again is free."</p>
+      <button class="primary" on.click={desk.show(:map)}>"Choose a town and a year"</button>
+    </div>
+  }
+}
