@@ -1,5 +1,6 @@
 import widgets/tabs
 import ./desk { Screen }
+import ./views/comparison { Comparison }
 import ./views/label_art { SharedArt }
 import ./views/map_room { MapRoom }
 import ./views/masthead { Masthead }
@@ -11,6 +12,7 @@ view Page() {
     <SharedArt/>
     <Masthead/>
     <main><Folder/></main>
+    if desk.candidate is some(mention) { <Comparison picked={mention}/> }
   </div>
 }
 

@@ -13,3 +13,13 @@ pub fn request(tab: BrowserTab, town: Str, year: Int) {
 }
 
 pub fn allowance(tab: BrowserTab) -> Text { tab.texts(css(".allowance p")).join("") }
+
+// Picks up the name in a line of the open page, counting from 1.
+pub fn pick_line(tab: BrowserTab, line: Int) {
+  tab.click(css("tr:nth-child({line} of .line) button"))
+}
+
+pub fn pin_line(tab: BrowserTab, line: Int) {
+  pick_line(tab, line)
+  tab.click("Pin them together")
+}

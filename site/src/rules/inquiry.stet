@@ -77,5 +77,7 @@ pub fn Inquiry.note_hint(edit self) { @was_helped = true }
 // The chain in the order of the family's life, whatever order it was pinned in.
 pub fn Inquiry.chain(self) -> List<Link> { @links.sorted_by(link => link.to.record.paper.order()) }
 
+pub fn Inquiry.records(self) -> List<Record> { [suitcase] + @chain().map(link => link.to.record) }
+
 // The record that the search goes on from.
 pub fn Inquiry.latest(self) -> Record { @chain().last()?.to.record else suitcase }

@@ -1,6 +1,21 @@
-// A line's age and trade, with a blot wherever one has been lost.
+// The parts of a record that several views show.
+import ../desk
 import ../rules/clerks { Clerk }
+import ../rules/population { Mention }
 import ../rules/records { Line }
+
+// A name is a button for as long as its record could be pinned.
+pub view Name(mention: Mention, line: Line) {
+  if desk.game.is_pinned(mention.record) {
+    <span class="pinned-name">{line.name()}</span>
+  } else if desk.game.is_solved() {
+    {line.name()}
+  } else {
+    <button class="plain name" aria-haspopup="dialog" on.click={desk.pick_up(mention)}>
+      {line.name()}
+    </button>
+  }
+}
 
 pub view AgeOf(line: Line) {
   if line.age is some(age) { "{age}" } else { <InkBlot/> }

@@ -19,6 +19,7 @@ header { --kicker: var(--binding); display: flex; flex-wrap: wrap; justify-conte
 .ledger tr { --row-background: transparent }
 .ledger td { height: auto; box-shadow: none; padding: 0.1rem 0.6rem; border: 0; border-right: 1px solid #c0605240; background: none; font-size: 1.05rem; font-style: italic; color: var(--blue-ink) }
 .ledger .first td { border-top: 1px solid var(--rule) }
+.ledger .pinned td { background: #f1d68a55 }
 .ledger :is(td.date, td.standing) { font-size: 0.9rem; color: var(--faded-ink) }
 .ledger td.remark { width: 34%; border-right: 0; font-size: 0.92rem; line-height: 1.2; white-space: normal; color: var(--faded-ink) }
 

@@ -5,7 +5,7 @@ import ../rules/atlas { Page }
 import ../rules/clerks
 import ../rules/leads
 import ../rules/population { Mention }
-import ./details { AgeOf, Habits, TradeOf }
+import ./details { AgeOf, Habits, Name, TradeOf }
 import ./wording
 
 fn column(field: Str, label: Str, cell_class: HtmlName? = none) -> data_table.Column {
@@ -52,11 +52,11 @@ view LedgerLine(mention: Mention) {
   party = record.mentions()
   is_first = mention == party[0]
 
-  <tr class="line" class.first={is_first}>
+  <tr class="line" class.first={is_first} class.pinned={desk.game.is_pinned(record)}>
     if is_first {
       <td class="date wide-only" rowspan={party.size}>{wording.date(stop.day)}</td>
     }
-    <td class="name">{line.name()}</td>
+    <td class="name"><Name mention={mention} line={line}/></td>
     <td class="standing">{wording.standing(home.cast, stop.stage, mention.role)}</td>
     <td class="age"><AgeOf line={line}/></td>
     <td class="trade"><TradeOf line={line}/></td>

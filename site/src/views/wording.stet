@@ -1,6 +1,12 @@
 // Small pieces of wording that several views share.
 import ../rules/household { Cast, DayOfYear, Role, Stage }
 import ../rules/names { Sex }
+import ../rules/population { Population, Record }
+
+pub fn source(people: Population, record: Record) -> Text {
+  if people.stop(record) is some(stop) { return stop.page.title() }
+  if record.paper == :suitcase { "The suitcase" } else { "A letter" }
+}
 
 const months: List<(Text, Int)> = [
   ("Jan", 31), ("Feb", 28), ("Mar", 31), ("Apr", 30), ("May", 31), ("Jun", 30),

@@ -1,0 +1,54 @@
+// Explains a verdict, one detail at a time.
+import ./records { Line }
+
+pub type Weight = agrees | differs | says_nothing
+
+pub data Finding { weight: Weight, text: Text }
+
+pub fn compare(a: Line, b: Line) -> List<Finding> {
+  [by_name(a, b), by_age(a, b), by_trade(a, b), by_company(a, b)]
+}
+
+fn finding(weight: Weight, text: Str) -> Finding { Finding { weight, text } }
+
+fn by_name(a: Line, b: Line) -> Finding {
+  if a.given != b.given { return finding(:differs, "{a.given} isn't {b.given}.") }
+  if a.is_torn and a.surname.stem == b.surname.stem {
+    return finding(:agrees, "{b.spelling} fits the half surname {a.spelling}…")
+  }
+
+  if a.is_torn {
+    return finding(:differs, "{b.spelling} never began with {a.spelling}…")
+  }
+
+  if a.surname != b.surname {
+    return finding(:differs, "No clerk's habit turns {a.spelling} into {b.spelling}.")
+  }
+
+  if a.spelling == b.spelling { return finding(:agrees, "Both are called {a.name()}.") }
+  finding(:agrees, "{a.spelling} and {b.spelling} are one name, by the clerks' habits.")
+}
+
+fn by_age(a: Line, b: Line) -> Finding {
+  (some(age), some(other_age)) =
+    (a.age, b.age) else return finding(:says_nothing, "An age is blotted out.")
+  (born, other_born) = (a.year - age, b.year - other_age)
+  if born == other_born { return finding(:agrees, "Both were born in {born}.") }
+  finding(:differs, "One was born in {born}, and the other in {other_born}.")
+}
+
+fn by_trade(a: Line, b: Line) -> Finding {
+  (some(trade), some(other)) =
+    (a.trade, b.trade) else return finding(:says_nothing, "There aren't two trades to compare.")
+  if trade == other { return finding(:agrees, "Both are {trade.name}s.") }
+  finding(:differs, "One is a {trade.name}, and the other a {other.name}.")
+}
+
+fn by_company(a: Line, b: Line) -> Finding {
+  common = a.companions.filter(given => b.companions.has(given))
+  if common.is_empty() {
+    return finding(:says_nothing, "They have no companion in common.")
+  }
+
+  finding(:agrees, "Both are with {common.join(" and ")}.")
+}

@@ -1,0 +1,102 @@
+// The dialog in which two lines are laid side by side, and pinned together.
+import widgets/dialog
+import ../desk
+import ../rules/evidence { Link, Verdict }
+import ../rules/population { Mention }
+import ./details { AgeOf, TradeOf }
+import ./ruling { Ruling }
+import ./wording
+
+pub view Comparison(picked: Mention) {
+  // This doesn't follow the chain, so that a record is never offered to pin to itself.
+  var pinned = desk.game.records().flat_map(record => record.mentions())
+  var link = likely_link(picked)
+  var verdict: Verdict? = none
+
+  live is_pinned = @verdict is some(:accepted)
+
+  fn compare(next: Link) {
+    @link = next
+    @verdict = none
+  }
+
+  fn pin() {
+    @verdict = desk.pin(@link)
+    Window.focus("ruling")
+  }
+
+  <dialog.Dialog class="comparison" aria-labelledby="question" on.close={desk.put_down()}>
+    <h2 id="question">"Are these the same person?"</h2>
+    <div class="pair" class.joined={@is_pinned}>
+      <Side
+        title="In your chain"
+        shown={@link.from}
+        choices={@pinned}
+        is_fixed={@is_pinned}
+        on.choose={compare(Link { ..@link, from: value })}
+      />
+      <Side
+        title="New record"
+        shown={@link.to}
+        choices={picked.record.mentions()}
+        is_fixed={@is_pinned}
+        on.choose={compare(likely_link(value))}
+      />
+    </div>
+    <div id="ruling" tabindex="-1">
+      if @verdict is some(verdict) {
+        <Ruling link={@link} verdict={verdict}/>
+      } else {
+        <p class="advice">
+          "A pin holds only if the details that both records share fit nobody else in the archives."
+        </p>
+        <button class="primary" autofocus on.click={pin()}>"Pin them together"</button>
+      }
+    </div>
+    <footer>
+      <button on.click={desk.put_down()}>"Close"</button>
+      if @is_pinned {
+        <button class="primary" on.click={desk.go_on()}>"Follow the lead"</button>
+      }
+    </footer>
+  </dialog.Dialog>
+}
+
+// Pairs a line with the latest pinned one of the same given name, which is plain for anyone to see.
+fn likely_link(to: Mention) -> Link {
+  people = desk.puzzle.people
+  pinned = desk.game.records().flat_map(record => record.mentions())
+  namesake = pinned.last_where(it => people.line(it)?.given == people.line(to)?.given)
+  Link { from: namesake else desk.game.latest().head(), to }
+}
+
+fn caption(mention: Mention) -> Text {
+  people = desk.puzzle.people
+  "{people.line(mention)?.given else ""} · {wording.source(people, mention.record)}"
+}
+
+view Side(title: Str, shown: Mention, choices: [Mention], is_fixed: Bool, on.choose: Mention) {
+  line = desk.puzzle.people.line(shown) else return
+
+  <div class="index-card">
+    <label>
+      <span class="kicker">{title}</span>
+      <select
+        disabled={is_fixed}
+        value={choices.find(shown) else 0}
+        on.change={on.choose(choices[value])}
+      >
+        for i, choice in choices key i { <option value={i}>{caption(choice)}</option> }
+      </select>
+    </label>
+    <h3 class="handwritten">{line.name()}</h3>
+    <dl>
+      <dt class="kicker">"Age"</dt>
+      <dd><AgeOf line={line}/>" in {line.year}"</dd>
+      <dt class="kicker">"Trade"</dt>
+      <dd><TradeOf line={line}/></dd>
+      <dt class="kicker">"With"</dt>
+      <dd>{line.companions.join(" and ")}</dd>
+    </dl>
+  </div>
+}

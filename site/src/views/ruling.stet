@@ -1,0 +1,44 @@
+// A verdict on a pin, with its reasons.
+import icons { Icon }
+import ../desk
+import ../rules/evidence { Link, Verdict }
+import ../rules/findings
+
+pub view Ruling(link: Link, verdict: Verdict) {
+  from = desk.puzzle.people.line(link.from) else return
+  to = desk.puzzle.people.line(link.to) else return
+
+  <div class="ruling" class.accepted={verdict == :accepted}>
+    <ul class="findings">
+      for i, finding in findings.compare(from, to) key i {
+        <li class={finding.weight.name}>
+          match finding.weight {
+            :agrees => <Icon name={icons.check}/>
+            :differs => <Icon name={icons.x}/>
+            :says_nothing => <Icon name={icons.minus}/>
+          }
+          {finding.text}
+        </li>
+      }
+    </ul>
+    <strong class="rubber-stamp">{stamp(verdict)}</strong>
+    <p class="summary">{summary(verdict)}</p>
+  </div>
+}
+
+table stamp(verdict: Verdict) -> Str {
+  :accepted        => "Pinned"
+  :contradicted    => "Refused"
+  :inconclusive(_) => "Unproven"
+}
+
+fn summary(verdict: Verdict) -> Text {
+  match verdict {
+    :accepted => "Nobody else fits. This record joins your chain, with everyone in it."
+    :contradicted => "These are two different people."
+    :inconclusive(namesakes) => {
+      others = namesakes.with_noun("namesake", "namesakes")
+      "What they share also fits {others}. Try a companion's line, or another record."
+    }
+  }
+}
