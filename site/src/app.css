@@ -1,4 +1,5 @@
 .office { max-width: 88rem; margin: 0 auto; padding: 1rem 1.5rem 2rem; background: none; color: var(--ink) }
+.desk { display: grid; grid-template-columns: minmax(0, 1fr) 19.5rem; gap: 1.25rem; align-items: start }
 main { padding: 0; min-width: 0 }
 
 .folder-tabs { gap: 3px; margin: 0; padding: 0; border: 0; box-shadow: none; background: none }
@@ -29,4 +30,8 @@ main { padding: 0; min-width: 0 }
   .office { padding: 0.75rem 0.5rem }
   .folder-tabs :global([role="tab"]) { flex: 1; justify-content: center; padding-inline: 0.25rem }
   .folder { padding: 0.75rem; border-radius: 0 0 6px 6px }
+}
+
+@media (max-width: 68rem) {
+  .desk { grid-template-columns: minmax(0, 1fr) }
 }

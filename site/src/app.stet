@@ -1,5 +1,6 @@
 import widgets/tabs
 import ./desk { Screen }
+import ./views/board { Board }
 import ./views/comparison { Comparison }
 import ./views/label_art { SharedArt }
 import ./views/map_room { MapRoom }
@@ -11,7 +12,10 @@ view Page() {
   <div class="office light">
     <SharedArt/>
     <Masthead/>
-    <main><Folder/></main>
+    <div class="desk">
+      <main><Folder/></main>
+      <Board/>
+    </div>
     if desk.candidate is some(mention) { <Comparison picked={mention}/> }
   </div>
 }

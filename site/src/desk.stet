@@ -24,6 +24,7 @@ live progress = storage.slot("progress", Progress {}, on.outside_change: put_dow
 pub live number = @progress.value.number
 pub live puzzle = deal.deal(@number)
 pub live game: Inquiry = @progress.value.games.get(@number) else Inquiry()
+pub live route = @game.records().filter_map(record => @puzzle.people.stop(record)?.page.town)
 
 pub var screen = Screen.suitcase
 var chosen_page: Page? = none

@@ -1,4 +1,5 @@
 // Explains a verdict, one detail at a time.
+import ./evidence
 import ./records { Line }
 
 pub type Weight = agrees | differs | says_nothing
@@ -51,4 +52,14 @@ fn by_company(a: Line, b: Line) -> Finding {
   }
 
   finding(:agrees, "Both are with {common.join(" and ")}.")
+}
+
+// The details besides the name that two lines share, in a word or two each.
+pub fn grounds(a: Line, b: Line) -> List<Text> {
+  evidence.shared_facts(a, b).filter_map(fact => match fact {
+    :born(year) => some("born {year}")
+    :trade(trade) => some("{trade.name}")
+    :companion(given) => some("with {given}")
+    else => none
+  })
 }

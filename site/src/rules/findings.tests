@@ -1,5 +1,4 @@
 import ./deal
-import ./evidence
 import ./inquiry
 
 test "the explanation finds a difference just when the judge does" {

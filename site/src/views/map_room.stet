@@ -4,6 +4,7 @@ import ../desk
 import ../rules/atlas { Country, Page, Town, Year }
 import ../rules/leads { Landmark }
 import ./chart { Chart }
+import ./lead { Lead }
 
 // These are outside the view, so that a half-filled slip outlasts a look at another screen.
 var town: Town? = none
@@ -32,10 +33,10 @@ pub view MapRoom() {
   <div class="map-room">
     <div class="frame">
       <Zoomable label="Chart" most={3.0}>
-        <Chart route={[]} can_choose chosen={@town} on.choose={@town = value}/>
+        <Chart route={desk.route} can_choose chosen={@town} on.choose={@town = value}/>
       </Zoomable>
     </div>
-    <div class="side"><Slip/></div>
+    <div class="side"><Lead/><Slip/></div>
     <Almanac/>
   </div>
 }

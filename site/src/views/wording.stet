@@ -2,10 +2,20 @@
 import ../rules/household { Cast, DayOfYear, Role, Stage }
 import ../rules/names { Sex }
 import ../rules/population { Population, Record }
+import ../rules/records { Paper }
+
+pub fn kind(paper: Paper) -> Text {
+  match paper {
+    :suitcase => "Tag and brass plate"
+    :entry(stage) => stage.book.title
+    :letter => "The heir's letter"
+  }
+}
 
 pub fn source(people: Population, record: Record) -> Text {
   if people.stop(record) is some(stop) { return stop.page.title() }
-  if record.paper == :suitcase { "The suitcase" } else { "A letter" }
+  line = people.line(record.head()) else panic("a record has a head")
+  "{if record.paper == :suitcase { "Suitcase" } else { "Letter" }}, {line.year}"
 }
 
 const months: List<(Text, Int)> = [

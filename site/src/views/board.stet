@@ -1,0 +1,57 @@
+// The corkboard, with a card for each record in the chain.
+import ../desk
+import ../rules/evidence { Link }
+import ../rules/findings
+import ../rules/inquiry
+import ../rules/population { Record }
+import ./details { AgeOf, TradeOf }
+import ./wording
+
+pub view Board() {
+  chain = desk.game.chain()
+  steps_left = desk.puzzle.true_chain.size - desk.game.latest().paper.order()
+
+  <aside class="board" aria-labelledby="board-title">
+    <h2 id="board-title" class="kicker">"Chain of evidence"</h2>
+    <ol follow={chain.size} tabindex="0" aria-label="Pinned records">
+      <li><Card record={inquiry.suitcase}/></li>
+      for link in chain key link.to.record.paper.order() {
+        <li><Knot link={link}/><Card record={link.to.record}/></li>
+      }
+      if desk.puzzle.next_link(desk.game) is some(next) {
+        <li class="gap kicker">"Wanted: {wording.kind(next.to.record.paper)}"</li>
+      }
+    </ol>
+    <p class="tally kicker">
+      if desk.game.is_solved() {
+        "The chain is complete"
+      } else {
+        "{steps_left.with_noun("link", "links")} to the heir"
+      }
+    </p>
+  </aside>
+}
+
+// What the thread between two cards rests on.
+view Knot(link: Link) {
+  from = desk.puzzle.people.line(link.from) else return
+  to = desk.puzzle.people.line(link.to) else return
+
+  <p class="knot">"{to.given}: {findings.grounds(from, to).join(", ")}"</p>
+}
+
+view Card(record: Record) {
+  people = desk.puzzle.people
+  lines = record.mentions().filter_map(mention => people.line(mention))
+
+  <div class="index-card">
+    <p class="kicker">{wording.kind(record.paper)}</p>
+    <h3>{wording.source(people, record)}</h3>
+    for line in lines key line.given {
+      <p class="person handwritten">
+        <span>"{line.name()} "</span>
+        <span><AgeOf line={line}/>", "<TradeOf line={line}/></span>
+      </p>
+    }
+  </div>
+}
