@@ -31,6 +31,7 @@ body {
 h1, h2, h3 { font-weight: 600; letter-spacing: 0 }
 h2 { font-size: 1.5rem }
 h1, h2, h3, p, figure { margin: 0 }
+hgroup > p { color: var(--faded-ink) }
 
 /* The small typewritten line above a heading. */
 .kicker {

@@ -1,8 +1,10 @@
 import widgets/tabs
 import ./desk { Screen }
 import ./views/board { Board }
+import ./views/clerk_list { ClerkList }
 import ./views/comparison { Comparison }
 import ./views/label_art { SharedArt }
+import ./views/letters { Letters }
 import ./views/map_room { MapRoom }
 import ./views/masthead { Masthead }
 import ./views/reading_room { ReadingRoom }
@@ -36,6 +38,8 @@ view Folder() {
       :suitcase => <Suitcase/>
       :map => <MapRoom/>
       :pages => <ReadingRoom/>
+      :letters => <Letters/>
+      :clerks => <ClerkList/>
     }
   </tabs.Panel>
 }

@@ -28,3 +28,30 @@ test "the map has every town, house and flag that a label could point to" {
   expect tab.texts(css(".chart .house")).has("The Silver Thimble")
   expect tab.count(css(".chart .house")) == 5 and tab.count(css(".chart .flag")) == 5
 }
+
+test "the letters give each claimant's particulars, and the heir's can't be pinned on a guess" {
+  tab = open_tab("/")
+  tab.click("Letters")
+  expect tab.texts(css(".particulars")) == [
+    "I am 37 this year, a baker by trade, and married to Una.",
+    "I am 39 this year, a baker by trade, and married to Una.",
+    "I am 39 this year, a cooper by trade, and married to Una.",
+    "I am 39 this year, a baker by trade, and married to Una.",
+  ]
+  expect tab.texts(css(".signature"))[1] == "Ruben Brannoreets"
+  tab.click("Ruben Branoviets")
+  tab.click("Pin them together")
+  expect tab.texts(css(".rubber-stamp")) == ["Refused"]
+}
+
+test "each clerk's habits are listed, and can be tried on a name" {
+  tab = open_tab("/")
+  tab.click("Clerks")
+  expect tab.count(css(".habits")) == 15 and tab.texts(css(".habits"))[0] == "v for w and s for ss"
+  tab.type("Try a surname", " WEISS ")
+  expect tab.texts(css(".copied"))[..3] == ["Veis", "Weyss", "Weiss"]
+  tab.type("Try a surname", "Éwa")
+  expect tab.texts(css(".copied"))[0] == "Éva"
+  tab.type("Try a surname", "")
+  expect tab.count(css(".changed")) == 0
+}

@@ -16,6 +16,8 @@ pub table Screen | title: Str {
   suitcase       | "Suitcase"
   map            | "Map"
   pages          | "Pages"
+  letters        | "Letters"
+  clerks         | "Clerks"
 }
 
 // A comparison may make no sense once another tab has moved, so that ends it.

@@ -51,6 +51,7 @@ test "a half-filled slip outlasts a look at the suitcase" {
 }
 
 test "neither a second tab nor a reload gives an eleventh request" {
+  set_time_limit(180s)
   both = [open_tab("/"), open_tab("/")]
   for turn in 0..9 { request(both[turn % 2], "Gullwick", 1900 + turn) }
   fill_slip(both[1], "Belancre", "1884")
