@@ -3,6 +3,7 @@ import ./desk { Screen }
 import ./views/board { Board }
 import ./views/clerk_list { ClerkList }
 import ./views/comparison { Comparison }
+import ./views/ending { Ending }
 import ./views/label_art { SharedArt }
 import ./views/letters { Letters }
 import ./views/map_room { MapRoom }
@@ -35,7 +36,7 @@ view Folder() {
   </tabs.Tabs>
   <tabs.Panel id="screens" class="folder">
     match desk.screen {
-      :suitcase => <Suitcase/>
+      :suitcase => if desk.game.is_solved() { <Ending/> } else { <Suitcase/> }
       :map => <MapRoom/>
       :pages => <ReadingRoom/>
       :letters => <Letters/>

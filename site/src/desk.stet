@@ -60,7 +60,14 @@ pub fn pin(link: Link) -> Verdict? {
   @progress.change(it => it.games.get_or_insert(case_number, Inquiry()).pin(people, link))
 }
 
+// The screen on which the search goes on.
+pub live next_screen: Screen = match @game.latest().paper {
+  :letter => :suitcase
+  :entry(:childs_wedding) => :letters
+  else => :map
+}
+
 pub fn go_on() {
   put_down()
-  show(:map)
+  show(@next_screen)
 }

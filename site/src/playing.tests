@@ -27,13 +27,19 @@ pub fn pin_line(tab: BrowserTab, line: Int) {
 // The family's seven pages, each with a line that can be pinned.
 const trail: List<(Text, Int, Int)> = [
   ("Belancre", 1884, 3), ("Fontaube", 1886, 2), ("Montaubry", 1890, 6), ("Marisola", 1891, 2),
-  ("Casteluna", 1892, 11), ("Zelnograd", 1898, 9), ("Orlavets", 1914, 13),
+  ("Casteluna", 1892, 11), ("Zelnograd", 1898, 10), ("Orlavets", 1914, 15),
 ]
 
 pub fn trace_family(tab: BrowserTab, from: Size = 0, to: Size = 7) {
   for (town, year, line) in trail[from..to] {
     request(tab, town, year)
     pin_line(tab, line)
-    tab.click("Follow the lead")
+    tab.click(if town == "Orlavets" { "Read the letters" } else { "Follow the lead" })
   }
+}
+
+pub fn return_to_heir(tab: BrowserTab) {
+  tab.click("Ruben Branoviets")
+  tab.click("Pin them together")
+  tab.click("Return the suitcase")
 }

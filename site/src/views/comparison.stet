@@ -56,10 +56,16 @@ pub view Comparison(picked: Mention) {
     <footer>
       <button on.click={desk.put_down()}>"Close"</button>
       if @is_pinned {
-        <button class="primary" on.click={desk.go_on()}>"Follow the lead"</button>
+        <button class="primary" on.click={desk.go_on()}>{way_on(desk.next_screen)}</button>
       }
     </footer>
   </dialog.Dialog>
+}
+
+table way_on(screen: desk.Screen) -> Str {
+  :suitcase => "Return the suitcase"
+  :letters  => "Read the letters"
+  else      => "Follow the lead"
 }
 
 // Pairs a line with the latest pinned one of the same given name, which is plain for anyone to see.

@@ -1,0 +1,37 @@
+import test_tabs { css, open_tab }
+import ./playing { allowance, fill_slip, request, return_to_heir, trace_family }
+
+with test_tabs
+
+test "a flawless search returns the suitcase, tells the story, and closes the case" {
+  set_time_limit(180s)
+  tab = open_tab("/")
+  trace_family(tab)
+  return_to_heir(tab)
+  expect tab.is_visible("Returned to Ruben Branoviets") and allowance(tab) == "3 requests left"
+  expect tab.has_text(css(".thanks"), "we began as Brannowietz!")
+  expect tab.count(css(".earned")) == 3 and tab.count(css(".leg")) == 7
+  expect tab.texts(css(".story b")) == ["1884", "1886", "1890", "1891", "1892", "1898", "1914"]
+  expect tab.texts(css(".event"))[0] == "Bruno and Olga leave Quillon for Belancre."
+  expect tab.texts(css(".story .handwritten")) == [
+    "Madame Sorel writes Brannowiets.",
+    "Notary Lisle writes Brannoviets.",
+    "Father Ilarin writes Branoviets.",
+  ]
+  fill_slip(tab, "Gullwick", "1900")
+  expect tab.is_disabled("Request this page") and tab.is_visible("This case is closed.")
+}
+
+test "the case can still be won after three wasted requests and a wrong claimant" {
+  set_time_limit(180s)
+  tab = open_tab("/")
+  for year in 1900..1903 { request(tab, "Gullwick", year) }
+  trace_family(tab)
+  tab.click("Ruben Brannoreets")
+  tab.click("Pin them together")
+  expect tab.texts(css(".differs")) == ["No clerk's habit turns Branoviets into Brannoreets."]
+  tab.click("Close")
+  return_to_heir(tab)
+  expect allowance(tab) == "0 requests left"
+    and tab.texts(css(".earned .title")) == ["No hint taken"]
+}

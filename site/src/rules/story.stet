@@ -1,0 +1,67 @@
+// What really happened, as it's told once the suitcase has gone home.
+import ./clerks
+import ./household { Household, Stop }
+import ./inquiry { Inquiry }
+import ./names { Trade }
+
+// `respelled_by` names the clerk, if this is where the spelling changed.
+pub data Chapter { key year: Int, event: Text, spelling: Text, respelled_by: Text? }
+
+pub fn chapters(family: Household) -> List<Chapter> {
+  family.stops.map(stop => {
+    (head, year) = (stop.stage.head(), stop.page.year)
+    spelling = family.spelling(head, year)
+    has_changed = spelling != family.spelling(head, year - 1)
+    respelled_by: Text? = if has_changed { clerks.clerk_of(stop.page.town).name } else { none }
+    Chapter { year, event: event_at(family, stop), spelling, respelled_by }
+  })
+}
+
+fn event_at(family: Household, stop: Stop) -> Text {
+  (cast, town) = (family.cast, stop.page.town)
+  (elder, spouse, child) = (cast.elder.given, cast.spouse.given, cast.child.given)
+  match stop.stage {
+    :first_crossing =>
+      "{elder} and {cast.sibling.given} leave {family.homeland.title} for {town.title}."
+    :first_lodging => "They take rooms at {town.house}."
+    :wedding => "{elder} marries {spouse} in {town.title}."
+    :second_crossing => "The couple sail to {town.title}. {cast.sibling.given} stays."
+    :second_lodging => "They bring little {child} to {town.title}."
+    :third_crossing => "After {elder}'s death, {spouse} takes {child} to {town.title}."
+    :childs_wedding => "{child} marries {cast.in_law.given} in {town.title}."
+  }
+}
+
+pub table keepsake(trade: Trade) -> Str {
+  :baker   => "rolling pin"
+  :binder  => "bone folder"
+  :brewer  => "pewter tasting cup"
+  :cook    => "book of recipes"
+  :cooper  => "drawknife"
+  :dyer    => "book of colors"
+  :glover  => "last pair of gloves"
+  :hatter  => "brim iron"
+  :joiner  => "little plane"
+  :miller  => "brass scoop"
+  :potter  => "first good bowl"
+  :printer => "composing stick"
+  :saddler => "awl"
+  :tailor  => "tape measure"
+  :tanner  => "leather apron"
+  :weaver  => "shuttle"
+}
+
+pub table Seal | title: Str {
+  thrift       | "No request wasted"
+  care         | "No pin refused"
+  wit          | "No hint taken"
+}
+
+pub fn Seal.is_earned(self, game: Inquiry) -> Bool {
+  match self {
+    // Each link but the letter's took one page.
+    :thrift => game.pages.size < game.links.size
+    :care => not game.has_blundered
+    :wit => not game.was_helped
+  }
+}

@@ -1,0 +1,59 @@
+// The last screen: the suitcase is open, and the family's story is told.
+import icons { Icon }
+import ../desk
+import ../rules/atlas
+import ../rules/household { Household }
+import ../rules/names
+import ../rules/story { Seal }
+import ./chart { Chart }
+import ./open_suitcase { OpenSuitcase }
+
+pub view Ending() {
+  family = desk.puzzle.family()
+  cast = family.cast
+
+  <div class="ending">
+    <OpenSuitcase family={family}/>
+    <section class="thanks">
+      <strong class="rubber-stamp">"Claimed"</strong>
+      <h2>"Returned to {cast.child.given} {family.spelling(:child, atlas.present_year)}"</h2>
+      <p class="handwritten">
+        "“Here is my {if cast.elder.sex == :female { "mother" } else { "father" }}'s "
+        "{story.keepsake(cast.elder.trade)}, and every letter that {cast.sibling.given} sent us, "
+        "and a photograph of a face that I had forgotten. So we began as "
+        "{names.capitalized(cast.elder.surname.original())}! Thank you for finding us.”"
+      </p>
+      <Seals/>
+    </section>
+    <Chart route={[family.homeland.town(:passengers)] + family.stops.map(stop => stop.page.town)}/>
+    <Story family={family}/>
+  </div>
+}
+
+view Seals() {
+  <ul class="seals">
+    for seal in Seal.all {
+      is_earned = seal.is_earned(desk.game)
+      <li class.earned={is_earned}>
+        <span class="wax" role="img" aria-label={if is_earned { "Earned" } else { "Missed" }}>
+          <Icon name={if is_earned { icons.award } else { icons.x }}/>
+        </span>
+        <span class="title">{seal.title}</span>
+      </li>
+    }
+  </ul>
+}
+
+view Story(family: Household) {
+  <ol class="story">
+    for chapter in story.chapters(family) {
+      <li>
+        <b>"{chapter.year}"</b>
+        <span class="event">{chapter.event}</span>
+        if chapter.respelled_by is some(clerk) {
+          <span class="handwritten">"{clerk} writes {chapter.spelling}."</span>
+        }
+      </li>
+    }
+  </ol>
+}
