@@ -33,12 +33,12 @@ test "the letters give each claimant's particulars, and the heir's can't be pinn
   tab = open_tab("/")
   tab.click("Letters")
   expect tab.texts(css(".particulars")) == [
-    "I am 37 this year, a baker by trade, and married to Una.",
     "I am 39 this year, a baker by trade, and married to Una.",
-    "I am 39 this year, a cooper by trade, and married to Una.",
     "I am 39 this year, a baker by trade, and married to Una.",
+    "I am 41 this year, a baker by trade, and married to Una.",
+    "I am 39 this year, a joiner by trade, and married to Una.",
   ]
-  expect tab.texts(css(".signature"))[1] == "Ruben Brannoreets"
+  expect tab.texts(css(".signature"))[0] == "Ruben Brannoreets"
   tab.click("Ruben Branoviets")
   tab.click("Pin them together")
   expect tab.texts(css(".rubber-stamp")) == ["Refused"]

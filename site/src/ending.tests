@@ -22,7 +22,7 @@ test "a flawless search returns the suitcase, tells the story, and closes the ca
   expect tab.is_disabled("Request this page") and tab.is_visible("This case is closed.")
 }
 
-test "the case can still be won after three wasted requests and a wrong claimant" {
+test "the case can still be won after three wasted requests and two wrong claimants" {
   set_time_limit(180s)
   tab = open_tab("/")
   for year in 1900..1903 { request(tab, "Gullwick", year) }
@@ -30,6 +30,10 @@ test "the case can still be won after three wasted requests and a wrong claimant
   tab.click("Ruben Brannoreets")
   tab.click("Pin them together")
   expect tab.texts(css(".differs")) == ["No clerk's habit turns Branoviets into Brannoreets."]
+  tab.click("Close")
+  tab.click("Ruben Branoveets")
+  tab.click("Pin them together")
+  expect tab.texts(css(".differs")) == ["One was born in 1892, and the other in 1890."]
   tab.click("Close")
   return_to_heir(tab)
   expect allowance(tab) == "0 requests left"

@@ -3,7 +3,7 @@ import ./playing { allowance, pick_line, pin_line, request }
 
 with test_tabs
 
-// Of the three Brunos here, the family's is in line 3, a younger one in 7, and Dora's brother in 9.
+// Of the three Brunos here, the family's is in line 5, a dyer in 1, and Clara's brother in 7.
 fn at_first_page() -> BrowserTab {
   tab = open_tab("/")
   request(tab, "Belancre", 1884)
@@ -14,7 +14,7 @@ fn stamp(tab: BrowserTab) -> List<Text> { tab.texts(css("dialog .rubber-stamp"))
 
 test "the right line is pinned with its companion, and the reasons are given" {
   tab = at_first_page()
-  pick_line(tab, 3)
+  pick_line(tab, 5)
   expect tab.texts(css("dialog h3")) == ["Bruno Brann…", "Bruno Brannowietz"]
   expect tab.texts(css("dialog dd"))
     == ["18 in 1880", "hatter", "Olga", "22 in 1884", "hatter", "Olga"]
@@ -31,13 +31,13 @@ test "the right line is pinned with its companion, and the reasons are given" {
   expect allowance(tab) == "9 requests left"
 }
 
-test "a namesake of another age is refused, and one with another sister is unproven" {
+test "a namesake of another trade is refused, and one with another sister is unproven" {
   tab = at_first_page()
-  pin_line(tab, 7)
+  pin_line(tab, 1)
   expect stamp(tab) == ["Refused"]
-  expect tab.texts(css(".differs")) == ["One was born in 1862, and the other in 1865."]
+  expect tab.texts(css(".differs")) == ["One is a hatter, and the other a dyer."]
   tab.press("escape")
-  pin_line(tab, 9)
+  pin_line(tab, 7)
   expect stamp(tab) == ["Unproven"]
   tab.click("Close")
   expect tab.count(css(".pinned-name")) == 0
@@ -45,14 +45,14 @@ test "a namesake of another age is refused, and one with another sister is unpro
 
 test "a blotted line is unproven, until it's pinned through a companion" {
   tab = at_first_page()
-  pin_line(tab, 3)
+  pin_line(tab, 5)
   tab.click("Follow the lead")
   request(tab, "Fontaube", 1886)
-  pin_line(tab, 1)
+  pin_line(tab, 6)
   expect stamp(tab) == ["Unproven"] and tab.count(css("dialog .blot")) == 1
 
-  // That's the printer further down the page, who is also 24 and also has a sister called Olga.
-  expect tab.has_text(css(".summary"), "also fits 1 namesake.")
+  // The tanner on this page and the dyer on the last are as old, and have a sister called Olga.
+  expect tab.has_text(css(".summary"), "also fits 2 namesakes.")
   tab.type("New record", "Olga · Fontaube, 1886")
   expect stamp(tab).is_empty()
   expect tab.texts(css("dialog h3")) == ["Olga Brannowietz", "Olga Brannowiets"]
@@ -62,9 +62,9 @@ test "a blotted line is unproven, until it's pinned through a companion" {
 
 test "a line can be compared with any in the chain" {
   tab = at_first_page()
-  pin_line(tab, 3)
+  pin_line(tab, 5)
   tab.click("Close")
-  pick_line(tab, 7)
+  pick_line(tab, 1)
   tab.type("In your chain", "Olga · Belancre, 1884")
   tab.click("Pin them together")
   expect tab.texts(css(".differs"))[0] == "Olga isn't Bruno."
@@ -72,10 +72,10 @@ test "a line can be compared with any in the chain" {
 
 test "a comparison ends if another tab pins its record first" {
   tab = at_first_page()
-  pick_line(tab, 3)
+  pick_line(tab, 5)
   other = open_tab("/")
   other.click("Pages")
   expect tab.is_visible("Pin them together")
-  pin_line(other, 3)
+  pin_line(other, 5)
   expect not tab.is_visible("Pin them together") and tab.count(css(".pinned-name")) == 2
 }

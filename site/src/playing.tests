@@ -26,8 +26,8 @@ pub fn pin_line(tab: BrowserTab, line: Int) {
 
 // The family's seven pages, each with a line that can be pinned.
 const trail: List<(Text, Int, Int)> = [
-  ("Belancre", 1884, 3), ("Fontaube", 1886, 2), ("Montaubry", 1890, 6), ("Marisola", 1891, 2),
-  ("Casteluna", 1892, 11), ("Zelnograd", 1898, 10), ("Orlavets", 1914, 15),
+  ("Belancre", 1884, 5), ("Fontaube", 1886, 7), ("Montaubry", 1890, 12), ("Marisola", 1891, 2),
+  ("Casteluna", 1892, 8), ("Zelnograd", 1898, 3), ("Orlavets", 1914, 13),
 ]
 
 pub fn trace_family(tab: BrowserTab, from: Size = 0, to: Size = 7) {

@@ -13,11 +13,11 @@ test "a town picked on the chart and a year bring that page, for one request" {
   expect allowance(tab) == "9 requests left" and tab.count(css(".ticket.spent")) == 1
   expect tab.texts(css(".ledger h2")) == ["Belancre, 1884"]
   expect tab.has_text(css(".clerk"), "who writes c for k and ou for au")
-  expect tab.texts(css("td.name"))[2..4] == ["Bruno Brannowietz", "Olga Brannowietz"]
-  expect tab.texts(css("td.standing"))[2..4] == ["head", "sister"]
-  expect tab.texts(css("td.age"))[2..4] == ["22", "23"]
-  expect tab.texts(css("td.trade"))[2..4] == ["hatter", "glover"]
-  expect tab.texts(css(".line .remark"))[1] == "Went inland to lodge 2 years later."
+  expect tab.texts(css("td.name"))[4..6] == ["Bruno Brannowietz", "Olga Brannowietz"]
+  expect tab.texts(css("td.standing"))[4..6] == ["head", "sister"]
+  expect tab.texts(css("td.age"))[4..6] == ["22", "23"]
+  expect tab.texts(css("td.trade"))[4..6] == ["hatter", "glover"]
+  expect tab.texts(css(".line .remark"))[2] == "Went inland to lodge 2 years later."
 }
 
 test "a page that's already held is free" {

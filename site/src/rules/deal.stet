@@ -32,7 +32,8 @@ fn attempt(edit rng: Rng) -> Case? {
   rng.shuffle(edit letters)
   for stop in family.stops {
     for difference in rng.sample(namesakes.fair_differences(stop.stage), namesakes_on_a_page) {
-      households.push(try namesakes.lookalike(edit rng, family, stop.stage, stop.page, difference))
+      decoy = try namesakes.lookalike(edit rng, family, :entry(stop.stage), stop.page, difference)
+      households.push(decoy)
     }
   }
 
@@ -65,7 +66,7 @@ fn rival_claimants(edit rng: Rng, family: Household) -> List<Household>? {
   var rivals = List<Household>()
   for i, difference in rng.sample(Difference.all, abroad.size) {
     page = Page { ..wedding, town: abroad[i].town(:marriages) }
-    rivals.push(try namesakes.lookalike(edit rng, family, :childs_wedding, page, difference))
+    rivals.push(try namesakes.lookalike(edit rng, family, :letter, page, difference))
   }
 
   rivals

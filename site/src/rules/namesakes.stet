@@ -1,9 +1,10 @@
 // Makes unrelated households that are easy to mistake for the family.
 import random { Rng }
 import ./atlas { Page }
-import ./household { Cast, Household, Person, Role, Stage, Stop, party_at }
+import ./household { Cast, Household, Person, Role, Stage, Stop }
 import ./lives { Course, Lineage }
 import ./names { Trade }
+import ./records { Paper }
 
 // The one thing by which the head of such a household gives it away.
 pub type Difference = age | trade | company | surname
@@ -16,18 +17,19 @@ pub table fair_differences(stage: Stage) -> List<Difference> {
   :third_crossing or :childs_wedding            => [:age, :company, :surname]
 }
 
-// A household that resembles the family on this page, and shares no other page with it. Returns
-// none if chance doesn't come up with one.
+// A household whose paper resembles the family's. It's on this page at that stage, and shares no
+// other page with the family. Returns none if chance doesn't come up with one.
 pub fn lookalike(
   edit rng: Rng,
   family: Household,
-  stage: Stage,
+  paper: Paper,
   page: Page,
   difference: Difference,
 ) -> Household? {
+  stage = paper.stage()
   for _ in 0..100 {
     course = lives.course_through(edit rng, stage, page)
-    cast = lookalike_cast(edit rng, family.cast, course, stage, difference)
+    cast = lookalike_cast(edit rng, family.cast, course, paper, difference)
     var stops = lives.stops_along(edit rng, course)
     if stops.any(stop => stop.page != page and family.is_on(stop.page)) { continue }
     for edit stop in stops {
@@ -48,15 +50,15 @@ fn lookalike_cast(
   edit rng: Rng,
   real: Cast,
   course: Course,
-  stage: Stage,
+  paper: Paper,
   difference: Difference,
 ) -> Cast {
   surname = if difference == :surname { real.elder.surname.twin() } else { real.elder.surname }
   lineage = Lineage { surname, elder: real.elder.sex, child: real.child.sex }
   var cast =
     lives.cast_for(edit rng, course, lineage, avoided: Role.all.map(role => real.get(role).given))
-  for role in party_at(stage) {
-    if role == stage.head() {
+  for role in paper.named() {
+    if role == paper.stage().head() {
       cast.get(role) = varied(edit rng, real.get(role), difference)
     } else if difference != :company {
       // Companions always differ in something, so the family's own can settle a blotted entry.

@@ -28,7 +28,7 @@ pub fn Paper.order(self) -> Int {
 }
 
 // Everyone whose given name is on the paper.
-fn Paper.named(self) -> List<Role> {
+pub fn Paper.named(self) -> List<Role> {
   if self == :letter { [:child, :in_law] } else { party_at(@stage()) }
 }
 
