@@ -1,5 +1,6 @@
 .office { max-width: 88rem; margin: 0 auto; padding: 1rem 1.5rem 2rem; background: none; color: var(--ink) }
 .desk { display: grid; grid-template-columns: minmax(0, 1fr) 19.5rem; gap: 1.25rem; align-items: start }
+#screen { outline: none }
 main { padding: 0; min-width: 0 }
 
 .folder-tabs { gap: 3px; margin: 0; padding: 0; border: 0; box-shadow: none; background: none }

@@ -1,3 +1,4 @@
+import widgets/dialog
 import widgets/tabs
 import ./desk { Screen }
 import ./views/board { Board }
@@ -19,6 +20,7 @@ view Page() {
       <main><Folder/></main>
       <Board/>
     </div>
+    <dialog.ConfirmDialog/>
     if desk.candidate is some(mention) { <Comparison picked={mention}/> }
   </div>
 }
@@ -35,12 +37,16 @@ view Folder() {
     view label(screen) { {screen.title} }
   </tabs.Tabs>
   <tabs.Panel id="screens" class="folder">
-    match desk.screen {
-      :suitcase => if desk.game.is_solved() { <Ending/> } else { <Suitcase/> }
-      :map => <MapRoom/>
-      :pages => <ReadingRoom/>
-      :letters => <Letters/>
-      :clerks => <ClerkList/>
-    }
+    <div id="screen" tabindex="-1"><OpenScreen/></div>
   </tabs.Panel>
+}
+
+view OpenScreen() {
+  match desk.screen {
+    :suitcase => if desk.game.is_solved() { <Ending/> } else { <Suitcase/> }
+    :map => <MapRoom/>
+    :pages => <ReadingRoom/>
+    :letters => <Letters/>
+    :clerks => <ClerkList/>
+  }
 }

@@ -1,6 +1,7 @@
 // The game in progress, and what the player is looking at.
 import json { Json }
 import storage
+import widgets/dialog
 import ./rules/atlas { Page }
 import ./rules/deal { CaseNumber }
 import ./rules/evidence { Link, Verdict }
@@ -25,7 +26,7 @@ live progress = storage.slot("progress", Progress {}, on.outside_change: put_dow
 
 pub live number = @progress.value.number
 pub live puzzle = deal.deal(@number)
-pub live game: Inquiry = @progress.value.games.get(@number) else Inquiry()
+pub live game = game_for(@number)
 pub live route = @game.records().filter_map(record => @puzzle.people.stop(record)?.page.town)
 
 pub var screen = Screen.suitcase
@@ -38,17 +39,27 @@ pub var candidate: Mention? = none
 pub live open_page: Page? =
   @game.pages.first_where(page => page == @chosen_page) else @game.pages.last()
 
+pub fn game_for(case_number: Int) -> Inquiry {
+  @progress.value.games.get(case_number) else Inquiry()
+}
+
 pub fn show(next: Screen) { @screen = next }
 
-pub fn turn_to(page: Page) {
-  @chosen_page = page
-  show(:pages)
+// The button that leads to a screen goes away with the old one, so this moves the focus too.
+pub fn go_to(next: Screen) {
+  show(next)
+  Window.focus("screen")
+  Window.scroll_into_view("top")
 }
+
+pub fn turn_to(page: Page) { @chosen_page = page }
 
 pub fn request(page: Page) {
   case_number = @number
   is_held = @progress.change(it => it.games.get_or_insert(case_number, Inquiry()).request(page))
-  if is_held { turn_to(page) }
+  if not is_held { return }
+  turn_to(page)
+  go_to(:pages)
 }
 
 pub fn pick_up(mention: Mention) { @candidate = mention }
@@ -69,5 +80,33 @@ pub live next_screen: Screen = match @game.latest().paper {
 
 pub fn go_on() {
   put_down()
-  show(@next_screen)
+  go_to(@next_screen)
+}
+
+pub fn take_down(case_number: CaseNumber) {
+  @progress.change(it => it.number = case_number)
+  go_to(:suitcase)
+}
+
+// The next suitcase along the shelves that hasn't gone home.
+pub live next_number: CaseNumber? = List
+  .filled_by(deal.case_count, step => (@number + step) % deal.case_count + 1)
+  .filter_map(it => CaseNumber.of(it))
+  .first_where(it => not game_for(it).is_solved())
+
+pub action start_again() {
+  skip if running
+
+  // Another tab could take down a different suitcase while the question is open.
+  case_number = @number
+  detail = "Your pages and your chain will be cleared, and you'll have all your requests back."
+  if await dialog.confirm(
+    "Start No. {case_number} again?",
+    detail: detail,
+    accept: "Clear my desk",
+    is_destructive: true,
+  ) {
+    @progress.change(it => it.games[case_number] = Inquiry())
+    go_to(:suitcase)
+  }
 }

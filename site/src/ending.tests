@@ -20,6 +20,11 @@ test "a flawless search returns the suitcase, tells the story, and closes the ca
   ]
   fill_slip(tab, "Gullwick", "1900")
   expect tab.is_disabled("Request this page") and tab.is_visible("This case is closed.")
+  tab.click("Suitcase")
+  tab.click("Take down the next suitcase")
+  expect tab.has_text(css("#top"), "Item No. 2") and allowance(tab) == "10 requests left"
+  tab.click("Shelves")
+  expect tab.is_visible("No. 1, returned")
 }
 
 test "the case can still be won after three wasted requests and two wrong claimants" {

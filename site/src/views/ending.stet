@@ -24,6 +24,11 @@ pub view Ending() {
         "{names.capitalized(cast.elder.surname.original())}! Thank you for finding us.”"
       </p>
       <Seals/>
+      if desk.next_number is some(next) {
+        <button class="primary" on.click={desk.take_down(next)}>
+          "Take down the next suitcase"
+        </button>
+      }
     </section>
     <Chart route={[family.homeland.town(:passengers)] + family.stops.map(stop => stop.page.town)}/>
     <Story family={family}/>

@@ -1,15 +1,23 @@
+import icons { Icon }
 import ../desk
 import ../rules/atlas
 import ../rules/inquiry
+import ./shelf { Shelf }
 
 pub view Masthead() {
-  <header>
+  var is_at_shelves = false
+
+  <header id="top">
     <hgroup>
       <p class="kicker">"Lost Property Office, {atlas.present_year} · Item No. {desk.number}"</p>
       <h1>"The Unclaimed Suitcase"</h1>
     </hgroup>
     <Allowance left={desk.game.requests_left()}/>
+    <div class="tools">
+      <button on.click={@is_at_shelves = true}><Icon name={icons.briefcase}/>"Shelves"</button>
+    </div>
   </header>
+  if @is_at_shelves { <Shelf on.close={@is_at_shelves = false}/> }
 }
 
 view Allowance(left: Int) {

@@ -16,7 +16,7 @@ pub view ReadingRoom() {
     <div class="empty">
       <h2>"No pages yet"</h2>
       <p>"The pages that you request are kept here, and reading one again is free."</p>
-      <button class="primary" on.click={desk.show(:map)}>"Choose a town and a year"</button>
+      <button class="primary" on.click={desk.go_to(:map)}>"Choose a town and a year"</button>
     </div>
   }
 }

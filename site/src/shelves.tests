@@ -1,0 +1,38 @@
+import test_tabs { css, open_blank_tab, open_tab }
+import ./playing { allowance, trace_family }
+
+with test_tabs
+
+test "each suitcase keeps its own progress" {
+  set_time_limit(120s)
+  tab = open_tab("/")
+  trace_family(tab, to: 1)
+  tab.click("Shelves")
+  tab.click("No. 200, not begun")
+  expect allowance(tab) == "10 requests left" and tab.count(css(".board h3")) == 1
+  tab.reload()
+  tab.click("Pages")
+  expect tab.is_visible("No pages yet") and tab.has_text(css("#top"), "Item No. 200")
+  tab.click("Shelves")
+  tab.click("No. 1, begun")
+  expect allowance(tab) == "9 requests left" and tab.count(css(".board h3")) == 2
+}
+
+test "starting again asks first, and then clears the desk" {
+  set_time_limit(120s)
+  tab = open_tab("/")
+  trace_family(tab, to: 1)
+  for (answer, left, cards) in [("Cancel", 9, 2), ("Clear my desk", 10, 1)] {
+    tab.click("Shelves")
+    tab.click("Start No. 1 again")
+    tab.click(answer)
+    expect allowance(tab) == "{left} requests left" and tab.count(css(".board h3")) == cards
+  }
+}
+
+test "a save that can't be right is set aside" {
+  tab = open_blank_tab()
+  tab.store(:local, "progress", each("not JSON", `{"number": 201}`))
+  tab.visit("/")
+  expect tab.texts(css("#top hgroup p")) == ["Lost Property Office, 1931 · Item No. 1"]
+}
