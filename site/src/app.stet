@@ -1,6 +1,7 @@
 import widgets/dialog
 import widgets/tabs
 import ./desk { Screen }
+import ./views/advice { OutOfRequests }
 import ./views/board { Board }
 import ./views/clerk_list { ClerkList }
 import ./views/comparison { Comparison }
@@ -37,6 +38,7 @@ view Folder() {
     view label(screen) { {screen.title} }
   </tabs.Tabs>
   <tabs.Panel id="screens" class="folder">
+    if desk.game.requests_left() == 0 and not desk.game.is_solved() { <OutOfRequests/> }
     <div id="screen" tabindex="-1"><OpenScreen/></div>
   </tabs.Panel>
 }

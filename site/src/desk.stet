@@ -110,3 +110,8 @@ pub action start_again() {
     go_to(:suitcase)
   }
 }
+
+pub fn note_hint() {
+  case_number = @number
+  @progress.change(it => it.games.get_or_insert(case_number, Inquiry()).note_hint())
+}

@@ -4,6 +4,7 @@ import ../rules/evidence { Link }
 import ../rules/findings
 import ../rules/inquiry
 import ../rules/population { Record }
+import ./advice { HowToPlay }
 import ./details { AgeOf, TradeOf }
 import ./wording
 
@@ -20,6 +21,9 @@ pub view Board() {
       }
       if desk.puzzle.next_link(desk.game) is some(next) {
         <li class="gap kicker">"Wanted: {wording.kind(next.to.record.paper)}"</li>
+      }
+      if chain.is_empty() {
+        <li class="note index-card"><p class="kicker">"From the archivist"</p><HowToPlay/></li>
       }
     </ol>
     <p class="tally kicker">

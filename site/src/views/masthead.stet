@@ -2,10 +2,12 @@ import icons { Icon }
 import ../desk
 import ../rules/atlas
 import ../rules/inquiry
+import ./advice { Help }
 import ./shelf { Shelf }
 
 pub view Masthead() {
   var is_at_shelves = false
+  var is_asking = false
 
   <header id="top">
     <hgroup>
@@ -14,9 +16,11 @@ pub view Masthead() {
     </hgroup>
     <Allowance left={desk.game.requests_left()}/>
     <div class="tools">
+      <button on.click={@is_asking = true}><Icon name={icons.lightbulb}/>"Help"</button>
       <button on.click={@is_at_shelves = true}><Icon name={icons.briefcase}/>"Shelves"</button>
     </div>
   </header>
+  if @is_asking { <Help on.close={@is_asking = false}/> }
   if @is_at_shelves { <Shelf on.close={@is_at_shelves = false}/> }
 }
 

@@ -1,4 +1,5 @@
 .suitcase { display: grid; gap: 0.75rem }
+button { justify-self: center }
 hgroup { max-width: 42rem; margin: 0 auto; text-align: center }
 hgroup p { font-size: 1.05rem }
 

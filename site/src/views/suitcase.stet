@@ -29,5 +29,8 @@ pub view Suitcase() {
         <div><dt class="kicker">{labels.title(label)}</dt><dd>{label.text()}</dd></div>
       }
     </dl>
+    <button class="primary" on.click={desk.go_to(desk.next_screen)}>
+      if desk.game.pages.is_empty() { "Begin the search" } else { "Go on with the search" }
+    </button>
   </div>
 }

@@ -1,0 +1,42 @@
+import test_tabs { BrowserTab, css, open_tab }
+import ./playing { allowance, request, return_to_heir, trace_family }
+
+with test_tabs
+
+fn hint(tab: BrowserTab) -> Text {
+  tab.click("Help")
+  tab.click("Take a hint")
+  text = tab.texts(css("#hint")).join("")
+  tab.click("Back to the search")
+  text
+}
+
+test "a hint names the next page, and then the entry on it" {
+  set_time_limit(120s)
+  tab = open_tab("/")
+  tab.click("Begin the search")
+  expect hint(tab) == "The page that you need is Belancre, 1884."
+  trace_family(tab, to: 1)
+  request(tab, "Fontaube", 1886)
+  expect hint(tab) == "Look at entry 3 in Fontaube, 1886. Pin Olga there to Olga in Belancre, 1884."
+}
+
+test "the last hint names the letter, and costs only its own seal" {
+  set_time_limit(180s)
+  tab = open_tab("/")
+  trace_family(tab)
+  expect hint(tab) == "Read letter 2. Pin Ruben there to Ruben in Orlavets, 1914."
+  return_to_heir(tab)
+  expect tab.texts(css(".earned .title")) == ["No request wasted", "No pin refused"]
+}
+
+test "a player who has run out of requests is offered a fresh start" {
+  set_time_limit(180s)
+  tab = open_tab("/")
+  for year in 1900..1909 { request(tab, "Gullwick", year) }
+  expect not tab.is_visible("Start again")
+  request(tab, "Gullwick", 1880)
+  tab.click("Start again")
+  tab.click("Clear my desk")
+  expect allowance(tab) == "10 requests left"
+}

@@ -1,0 +1,70 @@
+// How to play, and the archivist's hints.
+import widgets/dialog
+import ../desk
+import ../rules/case { Case }
+import ../rules/inquiry { Inquiry }
+import ./wording
+
+pub view HowToPlay() {
+  <ol class="steps">
+    <li>
+      <b>"Request a page. "</b>
+      "Work out a town and a year from the labels and the clerks' remarks. "
+      "You have {inquiry.allowance} requests, and 7 are enough."
+    </li>
+    <li>
+      <b>"Find your family. "</b>
+      "Clerks misspell surnames, and strangers share them. Go by ages, trades and companions."
+    </li>
+    <li>
+      <b>"Pin the record. "</b>
+      "Choose a name to compare it with your chain. The pin holds only if no namesake fits."
+    </li>
+  </ol>
+}
+
+pub view Help(on.close) {
+  var given_hint: Text? = none
+
+  fn ask() {
+    desk.note_hint()
+    @given_hint = hint(desk.puzzle, desk.game)
+    Window.focus("hint")
+  }
+
+  <dialog.Dialog class="help" aria-labelledby="help-title" on.close={on.close()}>
+    <h2 id="help-title" tabindex="-1" autofocus>"How to trace a family"</h2>
+    <HowToPlay/>
+    <p class="customs">
+      "In these countries, an age is the one that's reached in that year, a trade is for life, and "
+      "nobody takes a new name on marrying."
+    </p>
+    if @given_hint is some(text) { <p id="hint" class="handwritten" tabindex="-1">{text}</p> }
+    <footer>
+      if not desk.game.is_solved() {
+        <button disabled={@given_hint is not none} on.click={ask()}>"Take a hint"</button>
+      }
+      <button class="primary" on.click={on.close()}>"Back to the search"</button>
+    </footer>
+  </dialog.Dialog>
+}
+
+fn hint(puzzle: Case, game: Inquiry) -> Text? {
+  link = try puzzle.next_link(game)
+  (people, record) = (puzzle.people, link.to.record)
+  name = (try people.line(link.to)).given
+  pin = "Pin {name} there to {name} in {wording.source(people, link.from.record)}."
+  stop =
+    people.stop(record) else return "Read letter {(try puzzle.letters.find(record)) + 1}. {pin}"
+  if not game.pages.has(stop.page) { return "The page that you need is {stop.page.title()}." }
+  position = try people.entries_on(stop.page).find(record)
+  "Look at entry {position + 1} in {stop.page.title()}. {pin}"
+}
+
+// It's shown whether or not the case can still be won, since saying which would be a hint.
+pub view OutOfRequests() {
+  <div class="spent" role="status">
+    <p>"That was your last request. You can still pin from your pages and the letters."</p>
+    <button on.click={desk.start_again()}>"Start again"</button>
+  </div>
+}
