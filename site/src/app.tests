@@ -1,4 +1,5 @@
 import test_tabs { css, open_tab }
+import ./playing { request }
 import ./rules/atlas { Town }
 
 with test_tabs
@@ -7,8 +8,8 @@ test "the suitcase's drawing and its description give the same clues" {
   tab = open_tab("/")
   expect tab.texts(css(".clues dd")) == [
     "Bruno Brann…, a hatter, turned 18 in 1880. It was a gift from Olga.",
-    "A steamer label for a port ending in …NCRE, stamped 1884.",
-    "A label from a boardinghouse whose name ends in …IMBLE.",
+    "A steamer label for a port ending in NCRE, stamped 1884.",
+    "A label from a boardinghouse whose name ends in IMBLE.",
     "A customs label with only its flag left: a gold diamond on red.",
   ]
   drawn = tab.texts(css(".suitcase svg text"))
@@ -54,4 +55,25 @@ test "each clerk's habits are listed, and can be tried on a name" {
   expect tab.texts(css(".copied"))[0] == "Éva"
   tab.type("Try a surname", "")
   expect tab.count(css(".changed")) == 0
+}
+
+test "every screen fits a phone, where a page's headings still match its columns" {
+  set_time_limit(120s)
+  tab = open_tab("/")
+  tab.resize(360, 740)
+  request(tab, "Casteluna", 1892)
+  expect tab.texts(css(".ledger th")) == ["Name", "As", "Age", "Trade"]
+  for screen in ["Suitcase", "Map", "Pages", "Letters", "Clerks"] {
+    tab.click(screen)
+    expect not tab.overflows_horizontally(css("html"))
+  }
+}
+
+test "the page survives random clicking" {
+  set_time_limit(180s)
+  tab = open_tab("/")
+  request(tab, "Belancre", 1884)
+  tab.run_random_steps(80)
+  tab.reload()
+  expect tab.is_visible("The Unclaimed Suitcase")
 }

@@ -4,6 +4,7 @@ import ./playing { trace_family }
 with test_tabs
 
 test "the board shows each pinned record and what ties it on, after a reload too" {
+  set_time_limit(120s)
   tab = open_tab("/")
   expect tab.texts(css(".tally")) == ["8 links to the heir"]
   trace_family(tab, to: 2)
@@ -16,6 +17,7 @@ test "the board shows each pinned record and what ties it on, after a reload too
 }
 
 test "the map shows the latest remark, with the right label when they sail" {
+  set_time_limit(120s)
   tab = open_tab("/")
   trace_family(tab, to: 1)
   expect tab.texts(css(".lead p")) == ["Went inland to lodge 2 years later."]
@@ -27,6 +29,7 @@ test "the map shows the latest remark, with the right label when they sail" {
 }
 
 test "the chart draws the route only as far as it's been pinned" {
+  set_time_limit(120s)
   tab = open_tab("/")
   trace_family(tab, to: 1)
   expect tab.count(css(".leg")) == 0

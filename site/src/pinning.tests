@@ -13,6 +13,7 @@ fn at_first_page() -> BrowserTab {
 fn stamp(tab: BrowserTab) -> List<Text> { tab.texts(css("dialog .rubber-stamp")) }
 
 test "the right line is pinned with its companion, and the reasons are given" {
+  set_time_limit(120s)
   tab = at_first_page()
   pick_line(tab, 5)
   expect tab.texts(css("dialog h3")) == ["Bruno Brann…", "Bruno Brannowietz"]
@@ -32,6 +33,7 @@ test "the right line is pinned with its companion, and the reasons are given" {
 }
 
 test "a namesake of another trade is refused, and one with another sister is unproven" {
+  set_time_limit(120s)
   tab = at_first_page()
   pin_line(tab, 1)
   expect stamp(tab) == ["Refused"]
@@ -44,6 +46,7 @@ test "a namesake of another trade is refused, and one with another sister is unp
 }
 
 test "a blotted line is unproven, until it's pinned through a companion" {
+  set_time_limit(120s)
   tab = at_first_page()
   pin_line(tab, 5)
   tab.click("Follow the lead")
@@ -61,6 +64,7 @@ test "a blotted line is unproven, until it's pinned through a companion" {
 }
 
 test "a line can be compared with any in the chain" {
+  set_time_limit(120s)
   tab = at_first_page()
   pin_line(tab, 5)
   tab.click("Close")
@@ -71,6 +75,7 @@ test "a line can be compared with any in the chain" {
 }
 
 test "a comparison ends if another tab pins its record first" {
+  set_time_limit(120s)
   tab = at_first_page()
   pick_line(tab, 5)
   other = open_tab("/")

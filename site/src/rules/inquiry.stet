@@ -2,7 +2,7 @@
 import json { Json }
 import ./atlas { Page }
 import ./evidence { Link, Verdict }
-import ./population { Population, Record }
+import ./population { Mention, Population, Record }
 
 pub const allowance = 10
 
@@ -78,6 +78,8 @@ pub fn Inquiry.note_hint(edit self) { @was_helped = true }
 pub fn Inquiry.chain(self) -> List<Link> { @links.sorted_by(link => link.to.record.paper.order()) }
 
 pub fn Inquiry.records(self) -> List<Record> { [suitcase] + @chain().map(link => link.to.record) }
+
+pub fn Inquiry.mentions(self) -> List<Mention> { @records().flat_map(record => record.mentions()) }
 
 // The record that the search goes on from.
 pub fn Inquiry.latest(self) -> Record { @chain().last()?.to.record else suitcase }

@@ -31,8 +31,8 @@ pub table title(label: Label) -> Str {
 
 pub fn Label.text(self) -> Text {
   match self {
-    :steamer(ending, year) => "A steamer label for a port ending in …{ending}, stamped {year}."
-    :lodging(ending) => "A label from a boardinghouse whose name ends in …{ending}."
+    :steamer(ending, year) => "A steamer label for a port ending in {ending}, stamped {year}."
+    :lodging(ending) => "A label from a boardinghouse whose name ends in {ending}."
     :customs(country) => "A customs label with only its flag left: {country.flag}."
   }
 }

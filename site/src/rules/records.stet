@@ -121,3 +121,5 @@ fn year_of(home: Household, paper: Paper, stop: Stop) -> Int {
 }
 
 pub fn Line.name(self) -> Text { "{@given} {@spelling}{if @is_torn { "…" } else { "" }}" }
+
+pub fn Line.is_too_young_to_work(self) -> Bool { @trade is none and @blot is not some(:trade) }

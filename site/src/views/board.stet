@@ -54,8 +54,14 @@ view Card(record: Record) {
     for line in lines key line.given {
       <p class="person handwritten">
         <span>"{line.name()} "</span>
-        <span><AgeOf line={line}/>", "<TradeOf line={line}/></span>
+        <span>
+          <AgeOf line={line}/>
+          if not line.is_too_young_to_work() { ", "<TradeOf line={line}/> }
+        </span>
       </p>
+      if record.paper == :suitcase {
+        <p class="person handwritten">"from {line.companions.join(" and ")}"</p>
+      }
     }
   </div>
 }

@@ -25,3 +25,7 @@
 .choice:hover circle { fill: var(--brass) }
 .choice[aria-pressed="true"] :is(circle, .town) { fill: var(--red) }
 .choice[aria-pressed="true"] path { stroke: var(--paper) }
+
+.legend { display: flex; flex-wrap: wrap; justify-content: center; gap: 0 1.25rem; margin: 0.2rem 0 0; padding: 0; list-style: none; font-size: 0.88rem }
+.legend li { display: flex; align-items: center; gap: 0.3rem; margin: 0 }
+.legend svg { width: 1.1rem }

@@ -81,3 +81,16 @@ view Marker(town: Town) {
     if town.book == :boarders { <text class="house" y="49">{town.house}</text> }
   </g>
 }
+
+pub view Legend() {
+  <ul class="legend">
+    for book in Book.all {
+      <li>
+        <svg class="marker" viewBox="-11 -11 22 22" aria-hidden="true">
+          <path d={emblem(book)}/>
+        </svg>
+        {book.title}
+      </li>
+    }
+  </ul>
+}

@@ -1,4 +1,5 @@
-.comparison { width: min(42rem, 100vw - 1rem); max-width: none }
+/* It hangs from a fixed height, so that nothing jumps when a ruling makes it taller. */
+.comparison { width: min(42rem, 100vw - 1rem); max-width: none; margin-top: 8dvh; max-height: 90dvh }
 h2 { text-align: center }
 
 .pair { position: relative; display: grid; grid-template-columns: repeat(2, minmax(0, 1fr)); gap: 1rem; margin-top: 1.25rem }

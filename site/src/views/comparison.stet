@@ -9,7 +9,7 @@ import ./wording
 
 pub view Comparison(picked: Mention) {
   // This doesn't follow the chain, so that a record is never offered to pin to itself.
-  var pinned = desk.game.records().flat_map(record => record.mentions())
+  var pinned = desk.game.mentions()
   var link = likely_link(picked)
   var verdict: Verdict? = none
 
@@ -50,7 +50,10 @@ pub view Comparison(picked: Mention) {
         <p class="advice">
           "A pin holds only if the details that both records share fit nobody else in the archives."
         </p>
-        <button class="primary" autofocus on.click={pin()}>"Pin them together"</button>
+        // The second half of a double click on a name may land here, and mustn't pin it.
+        <button class="primary" autofocus on.click={if event.click_count < 2 { pin() }}>
+          "Pin them together"
+        </button>
       }
     </div>
     <footer>
@@ -68,12 +71,15 @@ table way_on(screen: desk.Screen) -> Str {
   else      => "Follow the lead"
 }
 
-// Pairs a line with the latest pinned one of the same given name, which is plain for anyone to see.
+// Pairs a line with the latest legible one of the same given name, which gives nothing away.
 fn likely_link(to: Mention) -> Link {
   people = desk.puzzle.people
-  pinned = desk.game.records().flat_map(record => record.mentions())
-  namesake = pinned.last_where(it => people.line(it)?.given == people.line(to)?.given)
-  Link { from: namesake else desk.game.latest().head(), to }
+  given = people.line(to)?.given
+  likely = desk.game.mentions().last_where(mention => {
+    people.line(mention) is some(line) and line.given == given and line.blot is none
+  })
+
+  Link { from: likely else desk.game.latest().head(), to }
 }
 
 fn caption(mention: Mention) -> Text {

@@ -22,7 +22,10 @@ pub view AgeOf(line: Line) {
 }
 
 pub view TradeOf(line: Line) {
-  if line.blot is some(:trade) { <InkBlot/> } else { {line.trade?.name else "—"} }
+  match line.trade {
+    some(trade) => "{trade.name}"
+    none => if line.is_too_young_to_work() { "—" } else { <InkBlot/> }
+  }
 }
 
 view InkBlot() {

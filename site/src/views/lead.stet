@@ -14,6 +14,7 @@ pub view Lead() {
       <p class="handwritten">{leads.remark(family, stop)}</p>
       if family.stop_after(stop) is some(next) and next.stage.book == :passengers {
         <Sticker label={stickers[next.stage.move - 1]}/>
+        <small>"The label tells you the country. Look for them at its port."</small>
       }
     } else if not desk.game.is_solved() {
       <h2 class="kicker">"Lead from the suitcase"</h2>

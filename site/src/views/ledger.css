@@ -17,7 +17,7 @@ header { --kicker: var(--binding); display: flex; flex-wrap: wrap; justify-conte
 .lines :global(th) { height: auto; padding: 0.3rem 0.6rem; border-block: 3px double var(--binding); background: none; font: 600 0.75rem var(--font-typed); text-transform: uppercase; color: var(--binding) }
 
 .ledger tr { --row-background: transparent }
-.ledger td { height: auto; box-shadow: none; padding: 0.1rem 0.6rem; border: 0; border-right: 1px solid #c0605240; background: none; font-size: 1.05rem; font-style: italic; color: var(--blue-ink) }
+.ledger td { height: auto; box-shadow: none; padding: 0.15rem 0.6rem; border: 0; border-right: 1px solid #c0605240; background: none; font-size: 1.05rem; font-style: italic; color: var(--blue-ink) }
 .ledger .first td { border-top: 1px solid var(--rule) }
 .ledger .pinned td { background: #f1d68a55 }
 .ledger :is(td.date, td.standing) { font-size: 0.9rem; color: var(--faded-ink) }
@@ -31,8 +31,14 @@ header { --kicker: var(--binding); display: flex; flex-wrap: wrap; justify-conte
   from { opacity: 0; translate: 0 0.75rem }
 }
 
+@media (width > 40rem) {
+  .footnote { display: none }
+}
+
 @media (max-width: 40rem) {
   .ledger { padding: 0.6rem 0.3rem 0.6rem 0.4rem; border-left-width: 0.3rem }
   .ledger td, .lines :global(th) { padding-inline: 0.25rem }
-  .ledger td { font-size: 0.95rem }
+  .ledger td { font-size: 1rem }
+  .ledger td.remark { width: auto; padding-bottom: 0.4rem }
+  .line :is(.date, .remark), .lines :global(th:is(:first-child, :last-child)) { display: none }
 }

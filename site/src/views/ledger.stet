@@ -8,20 +8,11 @@ import ../rules/population { Mention }
 import ./details { AgeOf, Habits, Name, TradeOf }
 import ./wording
 
-fn column(field: Str, label: Str, cell_class: HtmlName? = none) -> data_table.Column {
-  data_table.column(field, label, cell_class: cell_class, has_data: false)
-}
+const headings: List<Text> = ["Date", "Name", "As", "Age", "Trade", "Remarks"]
 
 pub view Ledger(page: Page) {
   live mentions = desk.puzzle.people.entries_on(page).flat_map(entry => entry.mentions())
-  live columns = [
-    column("date", "Date", cell_class: "wide-only"),
-    column("name", "Name"),
-    column("standing", "As"),
-    column("age", "Age"),
-    column("trade", "Trade"),
-    column("remarks", "Remarks", cell_class: "wide-only"),
-  ]
+  live columns = headings.map(heading => data_table.column(heading, heading, has_data: false))
   live table = data_table.table(@mentions, it => "{it.record.household} {it.role.name}", @columns)
 
   clerk = clerks.clerk_of(page.town)
@@ -54,17 +45,17 @@ view LedgerLine(mention: Mention) {
 
   <tr class="line" class.first={is_first} class.pinned={desk.game.is_pinned(record)}>
     if is_first {
-      <td class="date wide-only" rowspan={party.size}>{wording.date(stop.day)}</td>
+      <td class="date" rowspan={party.size}>{wording.date(stop.day)}</td>
     }
     <td class="name"><Name mention={mention} line={line}/></td>
     <td class="standing">{wording.standing(home.cast, stop.stage, mention.role)}</td>
     <td class="age"><AgeOf line={line}/></td>
     <td class="trade"><TradeOf line={line}/></td>
     if is_first {
-      <td class="remark wide-only" rowspan={party.size}>{leads.remark(home, stop)}</td>
+      <td class="remark" rowspan={party.size}>{leads.remark(home, stop)}</td>
     }
   </tr>
   if mention == party.last() {
-    <tr class="narrow-only"><td class="remark" colspan="4">{leads.remark(home, stop)}</td></tr>
+    <tr class="footnote"><td class="remark" colspan="4">{leads.remark(home, stop)}</td></tr>
   }
 }

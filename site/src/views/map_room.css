@@ -1,5 +1,9 @@
 .map-room { display: grid; grid-template-columns: minmax(0, 1fr) 14.5rem; gap: 1rem 1.25rem; align-items: start }
-.frame { padding: 3px; border: 1px solid var(--faded-ink) }
+.frame { container-type: inline-size; padding: 3px; border: 1px solid var(--faded-ink) }
+
+/* A small chart gets a strip of open sea, so that the zoom buttons cover no town. */
+.frame :global(.chart) { padding-bottom: clamp(0rem, (36rem - 100cqw) / 4, 2.75rem); background: #a9c3bb }
+
 .side { display: grid; gap: 0.75rem }
 
 .slip { display: grid; gap: 0.5rem; padding: 0.75rem; border: 1px dashed var(--faded-ink); background: #fdf8ea }

@@ -3,7 +3,7 @@ import extra/zoomable { Zoomable }
 import ../desk
 import ../rules/atlas { Country, Page, Town, Year }
 import ../rules/leads { Landmark }
-import ./chart { Chart }
+import ./chart { Chart, Legend }
 import ./lead { Lead }
 
 // These are outside the view, so that a half-filled slip outlasts a look at another screen.
@@ -35,6 +35,7 @@ pub view MapRoom() {
       <Zoomable label="Chart" most={3.0}>
         <Chart route={desk.route} can_choose chosen={@town} on.choose={@town = value}/>
       </Zoomable>
+      <Legend/>
     </div>
     <div class="side"><Lead/><Slip/></div>
     <Almanac/>

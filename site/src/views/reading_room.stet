@@ -4,7 +4,7 @@ import ./ledger { Ledger }
 
 pub view ReadingRoom() {
   if desk.open_page is some(open) {
-    <div class="shelf" role="group" aria-label="Your pages">
+    <div class="held" role="group" aria-label="Your pages">
       for page in desk.game.pages key page.title() {
         <button class="small" aria-pressed={page == open} on.click={desk.turn_to(page)}>
           {page.title()}
@@ -12,6 +12,9 @@ pub view ReadingRoom() {
       }
     </div>
     <Ledger key={open.title()} page={open}/>
+    if not desk.game.is_solved() {
+      <p class="prompt">"Choose a name to compare it with your chain. That costs no request."</p>
+    }
   } else {
     <div class="empty">
       <h2>"No pages yet"</h2>

@@ -8,7 +8,11 @@ pub view Ruling(link: Link, verdict: Verdict) {
   from = desk.puzzle.people.line(link.from) else return
   to = desk.puzzle.people.line(link.to) else return
 
-  <div class="ruling" class.accepted={verdict == :accepted}>
+  <div
+    class="ruling"
+    class.accepted={verdict == :accepted}
+    class.inconclusive={verdict is :inconclusive(_)}
+  >
     <ul class="findings">
       for i, finding in findings.compare(from, to) key i {
         <li class={finding.weight.name}>

@@ -93,7 +93,7 @@ view Tag(owner: Line) {
     <path class="tag" d="M-16-18 6-40H176l-9 13 8 12-10 13 7 12-12 14 5 16H6L-16 18z"/>
     <circle r="7" fill="#633516" stroke="#a8352a" stroke-width="5"/>
     <path d="M20 2H166M20 31H160" stroke="#b39b68"/>
-    <text x="167" y="-4" font-size="24" text-anchor="end" class="ink">
+    <text x="167" y="-4" font-size="22" text-anchor="end" class="ink">
       "{owner.given} {owner.spelling}"
     </text>
     <text x="30" y="26" font-size="20" class="ink">{owner.trade?.name else ""}</text>
