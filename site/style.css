@@ -47,7 +47,12 @@ dialog { background: var(--paper); color: var(--ink) }
 dialog::backdrop { background: #0d1715a8 }
 
 /* A card with a pin through its top. */
-.index-card { position: relative; border-radius: 2px; background: #fffaec; box-shadow: 0 2px 6px #0005 }
+.index-card {
+  position: relative;
+  border-radius: 2px;
+  background: #fffaec;
+  box-shadow: 0 2px 6px #0005;
+}
 
 .index-card::before {
   content: "";

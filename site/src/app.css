@@ -1,5 +1,18 @@
-.office { max-width: 88rem; margin: 0 auto; padding: 1rem 1.5rem 2rem; background: none; color: var(--ink) }
-.desk { display: grid; grid-template-columns: minmax(0, 1fr) 19.5rem; gap: 1.25rem; align-items: start }
+.office {
+  max-width: 88rem;
+  margin: 0 auto;
+  padding: 1rem 1.5rem 2rem;
+  background: none;
+  color: var(--ink);
+}
+
+.desk {
+  display: grid;
+  grid-template-columns: minmax(0, 1fr) 19.5rem;
+  gap: 1.25rem;
+  align-items: start;
+}
+
 #screen { outline: none }
 main { padding: 0; min-width: 0 }
 
@@ -17,7 +30,11 @@ main { padding: 0; min-width: 0 }
   outline-offset: -4px;
 }
 
-.folder-tabs :global([role="tab"][aria-selected="true"]) { background: #f1e6cd; box-shadow: none; font-weight: 600 }
+.folder-tabs :global([role="tab"][aria-selected="true"]) {
+  background: #f1e6cd;
+  box-shadow: none;
+  font-weight: 600;
+}
 
 .folder {
   margin: 0;

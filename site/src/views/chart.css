@@ -1,6 +1,14 @@
 .chart { display: block; width: 100%; user-select: none }
 .rhumb { fill: none; stroke: #476b66; opacity: 0.22 }
-.sea-name { font-size: 16px; font-style: italic; letter-spacing: 2px; text-anchor: middle; fill: #375853 }
+
+.sea-name {
+  font-size: 16px;
+  font-style: italic;
+  letter-spacing: 2px;
+  text-anchor: middle;
+  fill: #375853;
+}
+
 .shallows { fill: none; stroke: #c6d8cc; stroke-width: 22; stroke-linejoin: round; opacity: 0.7 }
 
 .land { stroke: #5d4a2e; stroke-width: 1.2; stroke-linejoin: round }
@@ -26,6 +34,16 @@
 .choice[aria-pressed="true"] :is(circle, .town) { fill: var(--red) }
 .choice[aria-pressed="true"] path { stroke: var(--paper) }
 
-.legend { display: flex; flex-wrap: wrap; justify-content: center; gap: 0 1.25rem; margin: 0.2rem 0 0; padding: 0; list-style: none; font-size: 0.88rem }
+.legend {
+  display: flex;
+  flex-wrap: wrap;
+  justify-content: center;
+  gap: 0 1.25rem;
+  margin: 0.2rem 0 0;
+  padding: 0;
+  list-style: none;
+  font-size: 0.88rem;
+}
+
 .legend li { display: flex; align-items: center; gap: 0.3rem; margin: 0 }
 .legend svg { width: 1.1rem }

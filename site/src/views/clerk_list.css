@@ -1,4 +1,11 @@
-header { display: flex; flex-wrap: wrap; align-items: end; gap: 0.5rem 2rem; margin-bottom: 0.75rem }
+header {
+  display: flex;
+  flex-wrap: wrap;
+  align-items: end;
+  gap: 0.5rem 2rem;
+  margin-bottom: 0.75rem;
+}
+
 hgroup { flex: 1 1 22rem }
 
 .clerks { --background: transparent; background: none; font-size: 1rem }

@@ -1,8 +1,20 @@
 /* It hangs from a fixed height, so that nothing jumps when a ruling makes it taller. */
-.comparison { width: min(42rem, 100vw - 1rem); max-width: none; margin-top: 8dvh; max-height: 90dvh }
+.comparison {
+  width: min(42rem, 100vw - 1rem);
+  max-width: none;
+  margin-top: 8dvh;
+  max-height: 90dvh;
+}
+
 h2 { text-align: center }
 
-.pair { position: relative; display: grid; grid-template-columns: repeat(2, minmax(0, 1fr)); gap: 1rem; margin-top: 1.25rem }
+.pair {
+  position: relative;
+  display: grid;
+  grid-template-columns: repeat(2, minmax(0, 1fr));
+  gap: 1rem;
+  margin-top: 1.25rem;
+}
 
 /* The thread, which sags between the two pins. */
 .joined::after {
@@ -17,11 +29,27 @@ h2 { text-align: center }
 .index-card { display: grid; gap: 0.5rem; align-content: start; padding: 1.1rem 0.9rem 0.8rem }
 select { width: 100%; min-width: 0 }
 h3 { font-size: 1.35rem; font-weight: 400; line-height: 1.15; overflow-wrap: anywhere }
-dl { display: grid; grid-template-columns: auto 1fr; gap: 0.1rem 0.6rem; align-items: baseline; margin: 0 }
+
+dl {
+  display: grid;
+  grid-template-columns: auto 1fr;
+  gap: 0.1rem 0.6rem;
+  align-items: baseline;
+  margin: 0;
+}
+
 dd { margin: 0 }
 
 /* The ruling takes the button's place, so a double click lands on nothing. */
-#ruling { display: grid; place-content: center; justify-items: center; gap: 0.75rem; min-height: 10.5rem; outline: none }
+#ruling {
+  display: grid;
+  place-content: center;
+  justify-items: center;
+  gap: 0.75rem;
+  min-height: 10.5rem;
+  outline: none;
+}
+
 .advice { max-width: 26rem; text-align: center; color: var(--faded-ink) }
 footer { display: flex; justify-content: end; gap: 0.5rem }
 

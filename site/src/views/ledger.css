@@ -10,18 +10,55 @@
 .boarders { --binding: #3c5f3f }
 .marriages { --binding: #7a2b30 }
 
-header { --kicker: var(--binding); display: flex; flex-wrap: wrap; justify-content: space-between; gap: 0.25rem 1rem; margin-bottom: 0.5rem }
+header {
+  --kicker: var(--binding);
+  display: flex;
+  flex-wrap: wrap;
+  justify-content: space-between;
+  gap: 0.25rem 1rem;
+  margin-bottom: 0.5rem;
+}
+
 .clerk { font-size: 0.95rem; color: var(--faded-ink) }
 
 .lines { border: 0; border-radius: 0; background: none; box-shadow: none }
-.lines :global(th) { height: auto; padding: 0.3rem 0.6rem; border-block: 3px double var(--binding); background: none; font: 600 0.75rem var(--font-typed); text-transform: uppercase; color: var(--binding) }
+
+.lines :global(th) {
+  height: auto;
+  padding: 0.3rem 0.6rem;
+  border-block: 3px double var(--binding);
+  background: none;
+  font: 600 0.75rem var(--font-typed);
+  text-transform: uppercase;
+  color: var(--binding);
+}
 
 .ledger tr { --row-background: transparent }
-.ledger td { height: auto; box-shadow: none; padding: 0.15rem 0.6rem; border: 0; border-right: 1px solid #c0605240; background: none; font-size: 1.05rem; font-style: italic; color: var(--blue-ink) }
+
+.ledger td {
+  height: auto;
+  box-shadow: none;
+  padding: 0.15rem 0.6rem;
+  border: 0;
+  border-right: 1px solid #c0605240;
+  background: none;
+  font-size: 1.05rem;
+  font-style: italic;
+  color: var(--blue-ink);
+}
+
 .ledger .first td { border-top: 1px solid var(--rule) }
 .ledger .pinned td { background: #f1d68a55 }
 .ledger :is(td.date, td.standing) { font-size: 0.9rem; color: var(--faded-ink) }
-.ledger td.remark { width: 34%; border-right: 0; font-size: 0.92rem; line-height: 1.2; white-space: normal; color: var(--faded-ink) }
+
+.ledger td.remark {
+  width: 34%;
+  border-right: 0;
+  font-size: 0.92rem;
+  line-height: 1.2;
+  white-space: normal;
+  color: var(--faded-ink);
+}
 
 @media (prefers-reduced-motion: no-preference) {
   .ledger { animation: arrive 0.35s ease-out }

@@ -1,4 +1,9 @@
-.letters { display: grid; grid-template-columns: repeat(2, minmax(0, 1fr)); gap: 1.5rem; margin: 1.25rem 0.25rem 0.5rem }
+.letters {
+  display: grid;
+  grid-template-columns: repeat(2, minmax(0, 1fr));
+  gap: 1.5rem;
+  margin: 1.25rem 0.25rem 0.5rem;
+}
 
 .letter {
   padding: 1rem 1.4rem;

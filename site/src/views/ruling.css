@@ -1,4 +1,12 @@
-.ruling { display: flex; flex-wrap: wrap; align-items: center; justify-content: space-between; gap: 0.6rem 1rem; color: var(--red) }
+.ruling {
+  display: flex;
+  flex-wrap: wrap;
+  align-items: center;
+  justify-content: space-between;
+  gap: 0.6rem 1rem;
+  color: var(--red);
+}
+
 .inconclusive { color: #8a5a00 }
 .accepted { color: var(--green) }
 

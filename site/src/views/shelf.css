@@ -9,17 +9,43 @@
   grid-template-columns: repeat(auto-fill, minmax(3.2rem, 1fr));
   grid-auto-rows: 3.6rem;
   column-gap: 0.5rem;
-  max-height: min(21.6rem, 50dvh);
+  max-height: min(23.9rem, 50dvh); /* This cuts a row in half, to show that there are more. */
   padding: 0 0.6rem;
   overflow-y: auto;
   background: repeating-linear-gradient(#2a1a0e 0 3.25rem, #a87a48 0 3.6rem) local;
 }
 
-.case { position: relative; display: grid; place-content: center; height: 2.1rem; margin-top: 1.15rem; border-radius: 5px; background: var(--leather); font: 700 0.9rem var(--font-typed); color: var(--paper); outline-color: var(--brass) }
-.case::before { content: ""; position: absolute; inset: -0.4rem 32% 100%; border: 2px solid var(--brass); border-bottom: 0; border-radius: 5px 5px 0 0 }
+.case {
+  position: relative;
+  display: grid;
+  place-content: center;
+  height: 2.1rem;
+  margin-top: 1.15rem;
+  border-radius: 5px;
+  background: var(--leather);
+  font: 700 0.9rem var(--font-typed);
+  color: var(--paper);
+  outline-color: var(--brass);
+}
+
+.case::before {
+  content: "";
+  position: absolute;
+  inset: -0.4rem 32% 100%;
+  border: 2px solid var(--brass);
+  border-bottom: 0;
+  border-radius: 5px 5px 0 0;
+}
+
 .case:hover { filter: brightness(1.25) }
 .case[aria-pressed="true"] { box-shadow: 0 0 0 2px var(--brass) }
 
 footer { display: flex; flex-wrap: wrap; align-items: center; gap: 0.5rem }
 footer .end { margin-left: auto }
-.key { padding-left: 0.35rem; border-left: 0.9rem solid var(--leather); font-size: 0.9rem; line-height: 1 }
+
+.key {
+  padding-left: 0.35rem;
+  border-left: 0.9rem solid var(--leather);
+  font-size: 0.9rem;
+  line-height: 1;
+}
