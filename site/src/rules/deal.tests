@@ -1,3 +1,5 @@
+import ./clerks
+
 test "a number always gives the same case, and the next gives another" {
   expect deal(7).people == deal(7).people and deal(7).family() != deal(8).family()
 }
@@ -13,4 +15,19 @@ test "each of the family's pages has two namesakes, and four people claim the su
   }
 
   expect dealt.letters.size == 4
+}
+
+test "in every case, each spelling is what that page's clerk makes of the one before" {
+  set_time_limit(10m)
+  for home in deal(each(1..=200)).people.households {
+    var papers = Map.of(household.Role.all, role => (role, home.cast.get(role).surname.original()))
+    for stop in home.stops {
+      if stop.stage == :second_lodging { papers[:child] = papers.get(:elder) else "" }
+      for role in household.party_at(stop.stage) {
+        written = clerks.clerk_of(stop.page.town).write(papers.get(role) else "")
+        expect home.spelling(role, stop.page.year).lower_ascii() == written
+        papers[role] = written
+      }
+    }
+  }
 }
