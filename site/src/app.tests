@@ -1,6 +1,7 @@
 import test_tabs { css, open_tab }
 import ./playing { request }
 import ./rules/atlas { Town }
+import ./rules/leads { Landmark }
 
 with test_tabs
 
@@ -28,6 +29,13 @@ test "the map has every town, house and flag that a label could point to" {
   expect tab.texts(css(".chart .town")) == Town.all.map(town => "{town.title}")
   expect tab.texts(css(".chart .house")).has("The Silver Thimble")
   expect tab.count(css(".chart .house")) == 5 and tab.count(css(".chart .flag")) == 5
+}
+
+test "the almanac gives the years that the remarks go by" {
+  tab = open_tab("/")
+  tab.click("Map")
+  expect tab.texts(css(".almanac li")) == Landmark.all.map(it => "{it.year} {it.title}")
+  expect tab.texts(css(".almanac li"))[1] == "1887 the Comet"
 }
 
 test "the letters give each claimant's particulars, and the heir's can't be pinned on a guess" {

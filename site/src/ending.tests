@@ -12,7 +12,15 @@ test "a flawless search returns the suitcase, tells the story, and closes the ca
   expect tab.has_text(css(".thanks"), "we began as Brannowietz!")
   expect tab.count(css(".earned")) == 3 and tab.count(css(".leg")) == 7
   expect tab.texts(css(".story b")) == ["1884", "1886", "1890", "1891", "1892", "1898", "1914"]
-  expect tab.texts(css(".event"))[0] == "Bruno and Olga leave Quillon for Belancre."
+  expect tab.texts(css(".event")) == [
+    "Bruno and Olga leave Quillon for Belancre.",
+    "They take rooms at The Green Lantern.",
+    "Bruno marries Edda in Montaubry.",
+    "The couple sail to Marisola. Olga stays.",
+    "They bring little Ruben to Casteluna.",
+    "After Bruno's death, Edda takes Ruben to Zelnograd.",
+    "Ruben marries Una in Orlavets.",
+  ]
   expect tab.texts(css(".story .handwritten")) == [
     "Madame Sorel writes Brannowiets.",
     "Notary Lisle writes Brannoviets.",

@@ -13,6 +13,7 @@ test "a town picked on the chart and a year bring that page, for one request" {
   expect allowance(tab) == "9 requests left" and tab.count(css(".ticket.spent")) == 1
   expect tab.texts(css(".ledger h2")) == ["Belancre, 1884"]
   expect tab.has_text(css(".clerk"), "who writes c for k and ou for au")
+  expect tab.texts(css("td.date"))[2] == "25 Aug"
   expect tab.texts(css("td.name"))[4..6] == ["Bruno Brannowietz", "Olga Brannowietz"]
   expect tab.texts(css("td.standing"))[4..6] == ["head", "sister"]
   expect tab.texts(css("td.age"))[4..6] == ["22", "23"]
