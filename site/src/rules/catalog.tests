@@ -1,0 +1,51 @@
+// A suitcase's number means the same case to everyone, in every release, and saves depend on that.
+// catalog.txt has a line for each case as it was first released. If a test here fails, the change
+// has put other families under people's games, so mend the change and leave that file as it is.
+import crc
+import ./atlas
+import ./case { Case }
+import ./deal { CaseNumber }
+import ./household { Household, Role }
+import ./inquiry
+
+const catalog: Str = embed "catalog.txt"
+
+fn all_about(home: Household) -> Text {
+  var text = "{home.homeland.title}"
+  for role in Role.all {
+    person = home.cast.get(role)
+    text.add(", {person.given} {person.surname.original()} {person.sex.name} {person.born}")
+    text.add(" {person.trade.name} {home.spelling(role, atlas.present_year)}")
+  }
+
+  for stop in home.stops {
+    text.add(", {stop.stage.name} {stop.page.title()} {stop.day} {stop.blot?.name else "clean"}")
+  }
+
+  text
+}
+
+// The households' order counts, since a save names a record by its household's position.
+fn checksum(puzzle: Case) -> Text {
+  lines = puzzle.people.households.map(all_about) + puzzle.letters.map(it => "{it.household}")
+  crc.crc32(0, lines.join("\n")).hex(8)
+}
+
+fn catalog_line(number: CaseNumber) -> Text {
+  puzzle = deal.deal(number)
+  family = puzzle.family()
+  owner = puzzle.people.line(inquiry.suitcase.head()) else panic("the suitcase has no tag")
+  heir = "{family.cast.child.given} {family.spelling(:child, atlas.present_year)}"
+  "{number} | {owner.name()} | {family.stops[0].page.title()} | {heir} | {checksum(puzzle)}"
+}
+
+test "every number deals the case that it always has, down to the last stranger" {
+  set_time_limit(10m)
+  number = each(1..=200)
+  expect catalog_line(number) == catalog.lines()[number - 1]
+}
+
+test "the catalog has every suitcase, and no two have the same owner, landing and heir" {
+  families = Set.of(catalog.lines().map(line => line.split('|').list()[1..4].join("|")))
+  expect catalog.lines().size == deal.case_count and families.size == deal.case_count
+}
