@@ -6,12 +6,27 @@ import ./rules/atlas { Page }
 import ./rules/deal { CaseNumber }
 import ./rules/evidence { Link, Verdict }
 import ./rules/inquiry { Inquiry }
-import ./rules/population { Mention }
+import ./rules/population { Mention, Population }
+import ./rules/save { Save }
 
 // A case is dealt again from its number, so only the player's own moves are saved.
-data Progress { number: CaseNumber = 1, games: Map<Int, Inquiry> = Map() }
+data Progress { number: CaseNumber = 1, games: Map<Int, Save> = Map() }
 
 Progress is Json
+
+// Every move is made in the game that the newest save leads to, and that game is saved in its
+// place.
+fn Progress.play<R: Owned>(
+  edit self,
+  case_number: Int,
+  people: Population,
+  make_move: pure fn(edit Inquiry) -> R,
+) -> R {
+  var resumed = Inquiry.resume(people, @games.get(case_number) else Save {})
+  outcome = make_move(edit resumed)
+  @games[case_number] = resumed.saved()
+  outcome
+}
 
 pub table Screen | title: Str {
   suitcase       | "Suitcase"
@@ -26,7 +41,7 @@ live progress = storage.slot("progress", Progress {}, on.outside_change: put_dow
 
 pub live number = @progress.value.number
 pub live puzzle = deal.deal(@number)
-pub live game = game_for(@number)
+pub live game = Inquiry.resume(@puzzle.people, save_for(@number))
 pub live route = @game.records().filter_map(record => @puzzle.people.stop(record)?.page.town)
 
 pub var screen = Screen.suitcase
@@ -39,9 +54,7 @@ pub var candidate: Mention? = none
 pub live open_page: Page? =
   @game.pages.first_where(page => page == @chosen_page) else @game.pages.last()
 
-pub fn game_for(case_number: Int) -> Inquiry {
-  @progress.value.games.get(case_number) else Inquiry()
-}
+pub fn save_for(case_number: Int) -> Save { @progress.value.games.get(case_number) else Save {} }
 
 pub fn show(next: Screen) { @screen = next }
 
@@ -55,8 +68,8 @@ pub fn go_to(next: Screen) {
 pub fn turn_to(page: Page) { @chosen_page = page }
 
 pub fn request(page: Page) {
-  case_number = @number
-  is_held = @progress.change(it => it.games.get_or_insert(case_number, Inquiry()).request(page))
+  (case_number, people) = (@number, @puzzle.people)
+  is_held = @progress.change(it => it.play(case_number, people, (edit now) => now.request(page)))
   if not is_held { return }
   turn_to(page)
   go_to(:pages)
@@ -68,7 +81,7 @@ pub fn put_down() { @candidate = none }
 
 pub fn pin(link: Link) -> Verdict? {
   (case_number, people) = (@number, @puzzle.people)
-  @progress.change(it => it.games.get_or_insert(case_number, Inquiry()).pin(people, link))
+  @progress.change(it => it.play(case_number, people, (edit now) => now.pin(link)))
 }
 
 // The screen on which the search goes on.
@@ -92,7 +105,7 @@ pub fn take_down(case_number: CaseNumber) {
 pub live next_number: CaseNumber? = List
   .filled_by(deal.case_count, step => (@number + step) % deal.case_count + 1)
   .filter_map(it => CaseNumber.of(it))
-  .first_where(it => not game_for(it).is_solved())
+  .first_where(it => not save_for(it).says_solved())
 
 pub action start_again() {
   skip if running
@@ -106,12 +119,12 @@ pub action start_again() {
     accept: "Clear my desk",
     is_destructive: true,
   ) {
-    @progress.change(it => it.games[case_number] = Inquiry())
+    @progress.change(it => it.games[case_number] = Save {})
     go_to(:suitcase)
   }
 }
 
 pub fn note_hint() {
-  case_number = @number
-  @progress.change(it => it.games.get_or_insert(case_number, Inquiry()).note_hint())
+  (case_number, people) = (@number, @puzzle.people)
+  @progress.change(it => it.play(case_number, people, (edit now) => now.note_hint()))
 }

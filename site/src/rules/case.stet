@@ -38,10 +38,10 @@ fn find_link(people: Population, earlier: Record, later: Record) -> Link? {
 
 // Plays a new game as a player would, asking for each link's page and then pinning it.
 pub fn follow(people: Population, chain: [Link]) -> Inquiry {
-  var game = Inquiry()
+  var game = Inquiry(people)
   for link in chain {
     if people.stop(link.to.record) is some(stop) { _ = game.request(stop.page) }
-    _ = game.pin(people, link)
+    _ = game.pin(link)
   }
 
   game

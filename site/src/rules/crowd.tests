@@ -7,7 +7,7 @@ fn crowd_of(seed: u32) -> List<Household> {
 }
 
 test "every page has four or five entries" {
-  people = Population { households: crowd_of(each(1, 2, 3)) }
+  people = Population(crowd_of(each(1, 2, 3)))
   for year in 1880..=1924 {
     for town in Town.all { expect 4 <= people.entries_on(Page { town, year }).size <= 5 }
   }

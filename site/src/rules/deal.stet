@@ -38,7 +38,7 @@ fn attempt(edit rng: Rng) -> Case? {
   }
 
   crowd.fill_pages(edit rng, edit households)
-  Case.checked(Population { households }, letters)
+  Case.checked(Population(households), letters)
 }
 
 // Returns none if the family would make a dull case, with too few spellings or no blot.

@@ -64,7 +64,7 @@ fn pin_one_of(candidates: [Record], puzzle: Case, edit game: Inquiry, edit known
   for from in game.latest().mentions() {
     for to in found.mentions() {
       if puzzle.people.line(from)?.given == puzzle.people.line(to)?.given {
-        _ = game.pin(puzzle.people, Link { from, to })
+        _ = game.pin(Link { from, to })
       }
     }
   }
@@ -76,7 +76,7 @@ fn pin_one_of(candidates: [Record], puzzle: Case, edit game: Inquiry, edit known
 fn reason_out(puzzle: Case) -> Inquiry {
   stickers = labels.labels_of(puzzle.family())
   :steamer(_, year) = stickers[0] else panic("the first label has no year")
-  var game = Inquiry(), known = lines_of(puzzle, inquiry.suitcase), moves = 0
+  var game = Inquiry(puzzle.people), known = lines_of(puzzle, inquiry.suitcase), moves = 0
   var page = Page { town: country_on(stickers[0]).town(:passengers), year }
   loop {
     _ = game.request(page)

@@ -6,9 +6,7 @@ import ./samples { household_of, sample_cast, sample_stops }
 fn with_namesakes(cast: Cast, blot: Blot? = none) -> Population {
   var stops = sample_stops()
   stops[1].blot = blot
-  Population {
-    households: [household_of(sample_cast(), stops), household_of(cast, sample_stops())],
-  }
+  Population([household_of(sample_cast(), stops), household_of(cast, sample_stops())])
 }
 
 fn mention(household: Int, stage: Stage, role: Role) -> Mention {

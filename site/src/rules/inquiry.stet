@@ -1,8 +1,8 @@
 // A player's progress on one suitcase: the pages they've asked for, and the chain they've pinned.
-import json { Json }
 import ./atlas { Page }
 import ./evidence { Link, Verdict }
 import ./population { Mention, Population, Record }
+import ./save { Save }
 
 pub const allowance = 10
 
@@ -11,6 +11,7 @@ pub const family = 0
 pub const suitcase = Record { household: family, paper: :suitcase }
 
 pub type Inquiry {
+  pub readonly people: Population,
   pub readonly pages: List<Page> = [],
   pub readonly links: List<Link> = [],
   pub readonly has_blundered: Bool = false,
@@ -20,9 +21,20 @@ pub type Inquiry {
   // No stranger's record ever gets into the chain, so no stranger is given the suitcase.
   claim every link in @links { link.to.record.household == family }
 
-pub Inquiry is Json
+pub fn Inquiry.new(people: Population) -> Inquiry { Inquiry { people } }
 
-pub fn Inquiry.new() -> Inquiry { Inquiry {} }
+// Plays a save's moves again, and so leaves out any that the rules refuse.
+pub fn Inquiry.resume(people: Population, saved: Save) -> Inquiry {
+  var game = Inquiry(people)
+  for page in saved.pages { _ = game.request(page) }
+  for link in saved.links { _ = game.pin(link) }
+  (game.has_blundered, game.was_helped) = (saved.has_blundered, saved.was_helped)
+  game
+}
+
+pub fn Inquiry.saved(self) -> Save {
+  Save { pages: @pages, links: @links, has_blundered: @has_blundered, was_helped: @was_helped }
+}
 
 pub fn Inquiry.requests_left(self) -> Int { allowance - @pages.size }
 
@@ -50,23 +62,23 @@ pub fn Inquiry.request(edit self, page: Page) -> Bool {
 }
 
 // Letters are free to read, but an entry has to be on a page that was requested.
-pub fn Inquiry.can_read(self, people: Population, record: Record) -> Bool {
-  stop = people.stop(record) else return record.paper == :letter
+pub fn Inquiry.can_read(self, record: Record) -> Bool {
+  stop = @people.stop(record) else return record.paper == :letter
   @pages.has(stop.page)
 }
 
 // Returns none unless the link goes from the chain to a new record that the player can read.
-pub fn Inquiry.pin(edit self, people: Population, link: Link) -> Verdict? {
-  spec is_in_reach = old (@is_pinned(link.from.record) and @can_read(people, link.to.record))
+pub fn Inquiry.pin(edit self, link: Link) -> Verdict? {
+  spec is_in_reach = old (@is_pinned(link.from.record) and @can_read(link.to.record))
   spec is_needed = old (not @is_pinned(link.to.record) and not @is_solved())
   claim (result is some(:accepted))
-    == (is_in_reach and is_needed and evidence.excludes_every_namesake(people, link))
+    == (is_in_reach and is_needed and evidence.excludes_every_namesake(@people, link))
   claim if result is some(:accepted) { @links == old @links + [link] } else { @links == old @links }
   claim @pages == old @pages
 
-  if not @is_pinned(link.from.record) or not @can_read(people, link.to.record) { return none }
+  if not @is_pinned(link.from.record) or not @can_read(link.to.record) { return none }
   if @is_pinned(link.to.record) or @is_solved() { return none }
-  verdict = try evidence.judge(people, link)
+  verdict = try evidence.judge(@people, link)
   if verdict == :accepted { @links.push(link) }
   if verdict == :contradicted { @has_blundered = true }
   verdict

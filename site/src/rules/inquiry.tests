@@ -7,7 +7,7 @@ const landing = Page { town: :skarhaven, year: 1884 }
 fn two_families() -> Population {
   var cast = sample_cast()
   cast.elder.trade = :tanner
-  Population { households: [sample_family(), household_of(cast, sample_stops())] }
+  Population([sample_family(), household_of(cast, sample_stops())])
 }
 
 fn from_suitcase(household: Int, stage: Stage) -> Link {
@@ -15,38 +15,60 @@ fn from_suitcase(household: Int, stage: Stage) -> Link {
 }
 
 test "ten pages can be had, and one that's held stays free" {
-  var inquiry = Inquiry()
+  var inquiry = Inquiry(two_families())
   for year in 1880..1890 { expect inquiry.request(Page { town: :skarhaven, year }) }
   expect not inquiry.request(Page { town: :skarhaven, year: 1890 })
   expect inquiry.request(landing) and inquiry.requests_left() == 0
 }
 
 test "a record can be pinned only once, and only after its page has come" {
-  var inquiry = Inquiry()
+  var inquiry = Inquiry(two_families())
   link = from_suitcase(0, :first_crossing)
-  expect inquiry.pin(two_families(), link) is none
+  expect inquiry.pin(link) is none
   _ = inquiry.request(landing)
-  expect inquiry.pin(two_families(), link) == some(:accepted)
-  expect inquiry.pin(two_families(), link) is none
+  expect inquiry.pin(link) == some(:accepted)
+  expect inquiry.pin(link) is none
   expect inquiry.links == [link] and not inquiry.has_blundered
 }
 
 test "a namesake's records can't be pinned to the chain, or to each other" {
-  var inquiry = Inquiry()
+  var inquiry = Inquiry(two_families())
   for stop in sample_stops() { _ = inquiry.request(stop.page) }
   wrong = from_suitcase(1, :first_crossing)
-  expect inquiry.pin(two_families(), wrong) == some(:contradicted)
-  expect inquiry.pin(two_families(), Link { from: wrong.to, to: from_suitcase(1, :wedding).to })
-    is none
+  expect inquiry.pin(wrong) == some(:contradicted)
+  expect inquiry.pin(Link { from: wrong.to, to: from_suitcase(1, :wedding).to }) is none
   expect inquiry.links.is_empty() and inquiry.has_blundered
 }
 
 test "the search goes on from the latest record, and not the last one pinned" {
-  var inquiry = Inquiry()
+  var inquiry = Inquiry(two_families())
   for stop in sample_stops() { _ = inquiry.request(stop.page) }
   for stage in [Stage.wedding, :first_crossing] {
-    expect inquiry.pin(two_families(), from_suitcase(0, stage)) == some(:accepted)
+    expect inquiry.pin(from_suitcase(0, stage)) == some(:accepted)
   }
 
   expect inquiry.latest().paper == :entry(:wedding)
+}
+
+type Forgery = unheld_page | stranger | loose_end | two_people | no_such_line | repeated
+
+test "a saved link that the rules would refuse is dropped, and those around it are kept" {
+  (first, last) = (from_suitcase(0, :first_crossing), from_suitcase(0, :wedding))
+  lodging = from_suitcase(0, :first_lodging)
+  forged = match each(Forgery.all) {
+    :unheld_page => from_suitcase(0, :second_crossing)
+    :stranger => from_suitcase(1, :first_lodging)
+    :loose_end => Link { ..lodging, from: last.to }
+    :two_people => Link { ..lodging, to: Mention { ..lodging.to, role: :sibling } }
+    :no_such_line => Link { ..lodging, to: Mention { ..lodging.to, role: :child } }
+    :repeated => first
+  }
+
+  saved = Save { pages: sample_stops()[..3].map(stop => stop.page), links: [first, forged, last] }
+  expect Inquiry.resume(two_families(), saved).saved() == Save { ..saved, links: [first, last] }
+}
+
+test "a save with too many pages keeps the first ten different ones" {
+  pages = List.filled_by(12, i => Page { town: :skarhaven, year: 1880 + i })
+  expect Inquiry.resume(two_families(), Save { pages: [pages[0]] + pages }).pages == pages[..10]
 }

@@ -5,7 +5,12 @@ import ./atlas { Page }
 import ./household { Household, Role, Stop }
 import ./records { Fact, Line, Paper }
 
-pub data Population { households: List<Household> }
+// It's frozen so that a case and its games can share it without copying.
+pub data Population { households: Frozen<List<Household>> }
+
+pub fn Population.new(take households: List<Household>) -> Population {
+  Population { households: Frozen.of(households) }
+}
 
 pub data PersonId { household: Int, role: Role }
 

@@ -2,7 +2,7 @@
 import widgets/dialog
 import ../desk
 import ../rules/deal
-import ../rules/inquiry { Inquiry }
+import ../rules/save { Save }
 
 table State | title: Str {
   waiting   | "not begun"
@@ -10,9 +10,9 @@ table State | title: Str {
   returned  | "returned"
 }
 
-fn state_of(game: Inquiry) -> State {
-  if game.is_solved() { return :returned }
-  if game.pages.is_empty() { :waiting } else { :begun }
+fn state_of(saved: Save) -> State {
+  if saved.says_solved() { return :returned }
+  if saved.pages.is_empty() { :waiting } else { :begun }
 }
 
 pub view Shelf(on.close) {
@@ -25,7 +25,7 @@ pub view Shelf(on.close) {
     </hgroup>
     <div class="racks">
       for number in 1..=deal.case_count {
-        state = state_of(desk.game_for(number))
+        state = state_of(desk.save_for(number))
         <button
           class="plain case {state.name}"
           aria-label="No. {number}, {state.title}"

@@ -1,0 +1,33 @@
+import test_tabs { BrowserTab, css, open_blank_tab }
+import ./playing { allowance, trace_family }
+
+with test_tabs
+
+fn open_with(save: Str) -> BrowserTab {
+  tab = open_blank_tab()
+  tab.store(:local, "progress", save)
+  tab.visit("/")
+  tab
+}
+
+const first_release: Str = embed "saves/first_release.json"
+const forged_win: Str = embed "saves/forged_win.json"
+
+test "a game that was won in the first release is still won, with the same seals" {
+  tab = open_with(first_release)
+  expect tab.is_visible("Returned to Ruben Branoviets") and allowance(tab) == "3 requests left"
+  expect tab.count(css(".board h3")) == 9
+  expect tab.texts(css(".earned .title")) == ["No request wasted", "No pin refused"]
+}
+
+test "a saved link from a stranger's suitcase to the heir's letter wins nothing" {
+  set_time_limit(120s)
+  tab = open_with(forged_win)
+  expect not tab.is_visible("Returned to Ruben Branoviets") and tab.is_visible("Begin the search")
+  trace_family(tab, to: 1)
+  tab.reload()
+  expect tab.texts(css(".board h3")) == ["Suitcase, 1880", "Belancre, 1884"]
+
+  // The save was read and judged, and not just set aside.
+  expect tab.stored(:local, "progress.unread") is none
+}
