@@ -9,6 +9,7 @@ pub const allowance = 10
 // The household that the suitcase belongs to comes first in its population.
 pub const family = 0
 pub const suitcase = Record { household: family, paper: :suitcase }
+pub const heirs_letter = Record { household: family, paper: :letter }
 
 pub type Inquiry {
   pub readonly people: Population,
@@ -18,21 +19,85 @@ pub type Inquiry {
   pub readonly was_helped: Bool = false,
 }
   claim @pages.size <= allowance
+  // No page is paid for twice.
+  claim every i, page in @pages { not @pages[..i].has(page) }
+  // Each link is sound, and ends on a record that the player holds.
+  claim every link in @links { evidence.excludes_every_namesake(@people, link) }
+  claim every link in @links { is_held(@people, @pages, link.to.record) }
+  // Each link starts from the chain as it then was, so they all lead back to the suitcase.
+  claim every i, link in @links { extends(@links[..i], link) }
   // No stranger's record ever gets into the chain, so no stranger is given the suitcase.
   claim every link in @links { link.to.record.household == family }
+  // Nothing is pinned, and so nobody wins, without a look at the archives.
+  claim @links.is_empty() or not @pages.is_empty()
+
+spec fn is_held(people: Population, pages: [Page], record: Record) -> Bool {
+  record.paper == :letter or (people.stop(record) is some(stop) and pages.has(stop.page))
+}
+
+spec fn is_in(chain: [Link], record: Record) -> Bool {
+  record == suitcase or any link in chain { link.to.record == record }
+}
+
+// Whether the link goes from an unfinished chain to a record that's new to it.
+spec fn extends(chain: [Link], link: Link) -> Bool {
+  is_in(chain, link.from.record)
+    and not is_in(chain, link.to.record)
+    and not is_in(chain, heirs_letter)
+}
 
 pub fn Inquiry.new(people: Population) -> Inquiry { Inquiry { people } }
 
+spec fn is_lawful(people: Population, saved: Save) -> Bool {
+  (pages, links) = (saved.pages, saved.links)
+  pages.size <= allowance
+    and every i, page in pages { not pages[..i].has(page) }
+    and every i, link in links {
+      evidence.excludes_every_namesake(people, link)
+        and is_held(people, pages, link.to.record)
+        and extends(links[..i], link)
+    }
+}
+
 // Plays a save's moves again, and so leaves out any that the rules refuse.
 pub fn Inquiry.resume(people: Population, saved: Save) -> Inquiry {
+  claim identical(result.people, people)
+
+  // No move is made up.
+  claim every page in result.pages { saved.pages.has(page) }
+  claim every link in result.links { saved.links.has(link) }
+
+  // A game that was played by the rules loses nothing.
+  claim if is_lawful(people, saved) { result.saved() == saved }
+
   var game = Inquiry(people)
-  for page in saved.pages { _ = game.request(page) }
-  for link in saved.links { _ = game.pin(link) }
+  for at, page in saved.pages {
+    invariant identical(game.people, people) and game.links.is_empty()
+    invariant every held in game.pages { saved.pages.has(held) }
+    invariant if is_lawful(people, saved) { game.pages == saved.pages[..at] }
+
+    _ = game.request(page)
+  }
+
+  for at, link in saved.links {
+    invariant identical(game.people, people)
+    invariant every held in game.pages { saved.pages.has(held) }
+    invariant every pinned in game.links { saved.links.has(pinned) }
+    invariant if is_lawful(people, saved) {
+      game.pages == saved.pages and game.links == saved.links[..at]
+    }
+
+    _ = game.pin(link)
+  }
+
   (game.has_blundered, game.was_helped) = (saved.has_blundered, saved.was_helped)
   game
 }
 
 pub fn Inquiry.saved(self) -> Save {
+  // Any game comes back just as it was saved.
+  claim is_lawful(@people, result)
+
   Save { pages: @pages, links: @links, has_blundered: @has_blundered, was_helped: @was_helped }
 }
 
@@ -43,7 +108,7 @@ pub fn Inquiry.is_pinned(self, record: Record) -> Bool {
 }
 
 pub fn Inquiry.is_solved(self) -> Bool {
-  claim result == @is_pinned(Record { household: family, paper: :letter })
+  claim result == @is_pinned(heirs_letter)
 
   @links.any(link => link.to.record.paper == :letter)
 }
@@ -54,6 +119,8 @@ pub fn Inquiry.request(edit self, page: Page) -> Bool {
   spec is_bought = old (not @pages.has(page) and @pages.size < allowance and not @is_solved())
   claim if is_bought { @pages == old @pages + [page] } else { @pages == old @pages }
   claim @links == old @links and result == @pages.has(page)
+  claim identical(@people, old @people)
+  claim @has_blundered == old @has_blundered and @was_helped == old @was_helped
 
   if @pages.has(page) { return true }
   if @requests_left() == 0 or @is_solved() { return false }
@@ -74,7 +141,10 @@ pub fn Inquiry.pin(edit self, link: Link) -> Verdict? {
   claim (result is some(:accepted))
     == (is_in_reach and is_needed and evidence.excludes_every_namesake(@people, link))
   claim if result is some(:accepted) { @links == old @links + [link] } else { @links == old @links }
-  claim @pages == old @pages
+  claim @pages == old @pages and identical(@people, old @people) and @was_helped == old @was_helped
+
+  // Only a refused pin loses the seal for care, and an unproven one doesn't.
+  claim @has_blundered == (old @has_blundered or result is some(:contradicted))
 
   if not @is_pinned(link.from.record) or not @can_read(link.to.record) { return none }
   if @is_pinned(link.to.record) or @is_solved() { return none }

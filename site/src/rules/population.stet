@@ -33,6 +33,7 @@ pub fn Record.head(self) -> Mention { Mention { record: self, role: @paper.stage
 
 pub fn Population.line(self, mention: Mention) -> Line? {
   claim if result is some(line) { @fits(mention.person(), line.facts()) }
+  claim if result is not none { mention.record.paper.described().has(mention.role) }
 
   home = try @households.get(mention.record.household)
   records.read_line(home, mention.record.paper, mention.role)
