@@ -40,6 +40,7 @@ pub table Screen | title: Str {
 live progress = storage.slot("progress", Progress {}, on.outside_change: put_down())
 
 pub live number = @progress.value.number
+pub live saves = @progress.value.games
 pub live puzzle = deal.deal(@number)
 pub live game = Inquiry.resume(@puzzle.people, save_for(@number))
 pub live route = @game.records().filter_map(record => @puzzle.people.stop(record)?.page.town)
@@ -54,7 +55,7 @@ pub var candidate: Mention? = none
 pub live open_page: Page? =
   @game.pages.first_where(page => page == @chosen_page) else @game.pages.last()
 
-pub fn save_for(case_number: Int) -> Save { @progress.value.games.get(case_number) else Save {} }
+pub fn save_for(case_number: Int) -> Save { @saves.get(case_number) else Save {} }
 
 pub fn show(next: Screen) { @screen = next }
 

@@ -1,4 +1,4 @@
-import test_tabs { BrowserTab, css, open_blank_tab }
+import test_tabs { BrowserTab, css, open_blank_tab, wait }
 import ./playing { allowance, trace_family }
 
 with test_tabs
@@ -30,4 +30,13 @@ test "a saved link from a stranger's suitcase to the heir's letter wins nothing"
 
   // The save was read and judged, and not just set aside.
   expect tab.stored(:local, "progress.unread") is none
+}
+
+test "the shelves show another suitcase as returned only if its chain holds" {
+  (save, label) = each((first_release, "No. 1, returned"), (forged_win, "No. 1, not begun"))
+  tab = open_with(save.replace(`"number": 1`, `"number": 2`))
+  expect tab.has_text(css("#top"), "Item No. 2")
+  tab.click("Shelves")
+  wait(1s)
+  expect tab.is_visible(label)
 }

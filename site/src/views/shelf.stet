@@ -2,6 +2,7 @@
 import widgets/dialog
 import ../desk
 import ../rules/deal
+import ../rules/inquiry { Inquiry }
 import ../rules/save { Save }
 
 table State | title: Str {
@@ -10,12 +11,29 @@ table State | title: Str {
   returned  | "returned"
 }
 
-fn state_of(saved: Save) -> State {
-  if saved.says_solved() { return :returned }
+fn state_of(saved: Save, is_disproved: Bool) -> State {
+  if saved.says_solved() and not is_disproved { return :returned }
   if saved.pages.is_empty() { :waiting } else { :begun }
 }
 
 pub view Shelf(on.close) {
+  var false_wins = Set<Int>()
+
+  // A case has to be dealt before its save can be judged, and all of them would take seconds. So
+  // the shelves open on what the saves say, and each win is then checked in turn.
+  task check_wins {
+    restart on desk.saves
+
+    @false_wins = Set()
+    for number in 1..=deal.case_count {
+      if not desk.save_for(number).says_solved() { continue }
+      await sleep(20ms)
+      if not Inquiry.resume(deal.deal(number).people, desk.save_for(number)).is_solved() {
+        @false_wins.add(number)
+      }
+    }
+  }
+
   <dialog.Dialog class="shelf" aria-labelledby="shelf-title" on.close={on.close()}>
     <hgroup>
       <h2 id="shelf-title">"The shelves"</h2>
@@ -25,7 +43,7 @@ pub view Shelf(on.close) {
     </hgroup>
     <div class="racks">
       for number in 1..=deal.case_count {
-        state = state_of(desk.save_for(number))
+        state = state_of(desk.save_for(number), @false_wins.has(number))
         <button
           class="plain case {state.name}"
           aria-label="No. {number}, {state.title}"
