@@ -38,8 +38,22 @@ pub table clerk_of(town: Town) -> Clerk {
   :san_ivaro  => Clerk { name: "Brother Anselmo", habits: [:ie, :tz] }
 }
 
+// What these habits make of a spelling, one after another.
+pub spec fn after_habits(spelling: [u8], habits: [Habit]) -> [u8] {
+  habit = habits.last() else return spelling
+  after_habits(spelling, habits[..habits.size - 1]).replace(habit.sees, habit.writes)
+}
+
+// What the clerks of these towns make of it, each copying from the one before.
+pub spec fn after_clerks(spelling: [u8], towns: [Town]) -> [u8] {
+  town = towns.last() else return spelling
+  after_habits(after_clerks(spelling, towns[..towns.size - 1]), clerk_of(town).habits)
+}
+
 // Spellings are kept in small letters, so that a habit applies to an initial too.
 pub fn Clerk.write(self, spelling: Str) -> Text {
+  claim result.bytes == after_habits(spelling, @habits)
+
   var written: Text = spelling
   for habit in @habits { written = written.replace(habit.sees, habit.writes) }
   written
@@ -47,6 +61,8 @@ pub fn Clerk.write(self, spelling: Str) -> Text {
 
 // Each clerk copies a surname from the last paper that its bearer was given, so changes add up.
 pub fn copied_through(original: Str, towns: [Town]) -> Text {
+  claim result.bytes == after_clerks(original, towns)
+
   var spelling: Text = original
   for town in towns { spelling = clerk_of(town).write(spelling) }
   spelling

@@ -1,4 +1,6 @@
 import ./clerks
+import ./inquiry
+import ./records { read_line }
 
 test "a number always gives the same case, and the next gives another" {
   expect deal(7).people == deal(7).people and deal(7).family() != deal(8).family()
@@ -26,8 +28,23 @@ test "in every case, each spelling is what that page's clerk makes of the one be
       for role in household.party_at(stop.stage) {
         written = clerks.clerk_of(stop.page.town).write(papers.get(role) else "")
         expect home.spelling(role, stop.page.year).lower_ascii() == written
+        expect read_line(home, :entry(stop.stage), role)?.spelling.lower_ascii() == written
         papers[role] = written
       }
     }
+
+    // A letter is signed as the last clerk left the name.
+    if home.stops.last()?.stage == some(:childs_wedding) {
+      expect read_line(home, :letter, :child)?.spelling.lower_ascii()
+        == (papers.get(:child) else "")
+    }
   }
+}
+
+test "in every case, the tag has the start of the original surname, and about half of it" {
+  set_time_limit(10m)
+  dealt = deal(each(1..=200))
+  half = (try dealt.people.line(inquiry.suitcase.head())).spelling.lower_ascii()
+  whole = dealt.family().cast.elder.surname.original()
+  expect whole.starts_with(half) and 4 <= half.size <= whole.size - 4
 }

@@ -47,6 +47,7 @@ test "a companion tells apart namesakes of one age and trade" {
 test "half a surname doesn't exclude a look-alike, though a whole one does" {
   var cast = sample_cast()
   cast.elder.surname = cast.elder.surname.twin()
+  cast.child.surname = cast.elder.surname
   people = with_namesakes(cast)
   tag = Record { household: 0, paper: :suitcase }.head()
   expect judge(people, Link { from: tag, to: mention(0, :first_crossing, :elder) })

@@ -75,6 +75,7 @@ pub type Household {
     town = @stops[i].page.town
     town.country == @stops[i - 1].page.town.country or town.book == :passengers
   }
+  claim @cast.child.surname == @cast.elder.surname
   // Nobody is written down before they're born.
   claim every stop in @stops {
     every role in party_at(stop.stage) { @cast.get(role).born <= stop.page.year }
@@ -83,6 +84,7 @@ pub type Household {
 // Returns none if these people couldn't have lived these lives.
 pub fn Household.checked(homeland: Country, cast: Cast, stops: [Stop]) -> Household? {
   if stops.is_empty() or not stops.all(stop => could_attend(cast, stop)) { return none }
+  if cast.child.surname != cast.elder.surname { return none }
   for i in 1..stops.size {
     if not could_follow(stops[i - 1], stops[i]) { return none }
   }
@@ -136,8 +138,21 @@ pub fn Household.keeps_company(self, role: Role, given: Str) -> Bool {
   })
 }
 
+// The brief's rule. A surname starts as the original, and changes only when its bearer is entered
+// in a book, by the habits that are listed for that town's clerk. A child starts with the elder's.
+pub spec fn on_papers(cast: Cast, stops: [Stop], role: Role, year: Int) -> [u8] {
+  stop = stops.last() else return cast.get(role).surname.original().bytes
+  bearer: Role = if role == :child and stop.page.year < cast.child.born { :elder } else { role }
+  before = on_papers(cast, stops[..stops.size - 1], bearer, year)
+  if stop.page.year > year or not party_at(stop.stage).has(bearer) { return before }
+  clerks.after_habits(before, clerks.clerk_of(stop.page.town).habits)
+}
+
 // A person's surname as their papers had it by the end of this year.
 pub fn Household.spelling(self, role: Role, year: Int) -> Text {
+  claim result.bytes == names.with_capital(on_papers(@cast, @stops, role, year))
+
+  proof follows_papers(self, role, year, @stops.size)
   towns = @stops
     .filter(stop => stop.page.year <= year and @copies_name(stop, role))
     .map(stop => stop.page.town)
@@ -147,4 +162,28 @@ pub fn Household.spelling(self, role: Role, year: Int) -> Text {
 // A child inherits the elder's surname with all that clerks have done to it so far.
 fn Household.copies_name(self, stop: Stop, role: Role) -> Bool {
   party_at(stop.stage).has(role) or (role == :child and stop.page.year < @cast.child.born)
+}
+
+proof fn follows_papers(home: Household, role: Role, year: Int, count: Size) {
+  require count <= home.stops.size
+
+  spec copies =
+    home.stops[..count].filter(stop => stop.page.year <= year and home.copies_name(stop, role))
+  claim on_papers(home.cast, home.stops[..count], role, year) == clerks.after_clerks(
+    home.cast.get(role).surname.original(),
+    copies.map(stop => stop.page.town),
+  )
+
+  if count > 0 {
+    follows_papers(home, role, year, count - 1)
+    earlier = home.stops[..count - 1]
+    last = home.stops[count - 1]
+    prove home.stops[..count] == earlier + [last]
+    if last.page.year < home.cast.child.born {
+      prove not party_at(last.stage).has(:child)
+      prove party_at(last.stage).has(:elder)
+      prove on_papers(home.cast, earlier, :child, year)
+        == on_papers(home.cast, earlier, :elder, year)
+    }
+  }
 }

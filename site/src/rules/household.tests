@@ -23,7 +23,14 @@ test "company is whoever shares an entry" {
   expect not family.keeps_company(:elder, "Hugo") and not family.keeps_company(:elder, "Anton")
 }
 
-type Flaw = two_towns_at_once | no_landing | wrong_book | unborn | child_bride | skipped_stage
+type Flaw =
+  | two_towns_at_once
+  | no_landing
+  | wrong_book
+  | unborn
+  | child_bride
+  | skipped_stage
+  | foundling
 
 test "an impossible life is refused" {
   for flaw in Flaw.all {
@@ -35,6 +42,7 @@ test "an impossible life is refused" {
       :unborn => cast.child.born = 1894
       :child_bride => cast.spouse.born = 1871
       :skipped_stage => _ = stops.remove(1)
+      :foundling => cast.child.surname = cast.spouse.surname
     }
 
     expect Household.checked(:estravia, cast, stops) is none

@@ -33,7 +33,13 @@ pub fn Surname.original(self) -> Text {
 
 pub fn Surname.twin(self) -> Surname { Surname { ..self, is_twin: not @is_twin } }
 
+pub spec fn with_capital(word: [u8]) -> [u8] {
+  if word.is_empty() { word } else { word[..1].upper_ascii() + word[1..] }
+}
+
 pub fn capitalized(word: Str) -> Text {
+  claim result.bytes == with_capital(word)
+
   initial = word.first_bytes(1)
   "{initial.upper_ascii()}{word[initial.size..]}"
 }

@@ -85,6 +85,30 @@ pub fn read_line(home: Household, paper: Paper, role: Role) -> Line? {
     home.has(role) and line.facts().all(fact => fact.is_true_of(home, role))
   }
 
+  // An entry or a signature has the surname as the clerks have left it by then. No clerk wrote the
+  // tag, which has the start of the original.
+  claim if result is some(line) {
+    line.is_torn == (paper == :suitcase)
+      and line.spelling.bytes == names.with_capital(
+        if line.is_torn {
+          home.cast.get(role).surname.stem.name.bytes
+        } else {
+          household.on_papers(home.cast, home.stops, role, line.year)
+        }
+      )
+  }
+
+  // An entry has its page's year, and a letter is written after the last of them.
+  claim if result is some(line) {
+    match paper {
+      :suitcase => true
+      :entry(stage) => any stop in home.stops {
+        stop.stage == stage and stop.page.year == line.year
+      }
+      :letter => line.year > atlas.last_year
+    }
+  }
+
   stop = try home.stop_at(paper.stage())
   if not paper.described().has(role) { return none }
   person = home.cast.get(role)
