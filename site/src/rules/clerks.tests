@@ -11,9 +11,9 @@ test "changes add up from one clerk to the next" {
   expect copied_through("weisskauff", [:skarhaven, :dunmarrow, :belancre, :fontaube]) == "veyscouph"
 }
 
-// All that any number of clerks could make of a surname, in any order.
-fn all_spellings(surname: Surname) -> List<Text> {
-  var found: List<Text> = [surname.original()], done = 0
+// All that any number of clerks could make of a word, in any order.
+fn all_spellings(word: Str) -> List<Text> {
+  var found: List<Text> = [word], done = 0
   while done < found.size {
     for town in Town.all {
       written = clerk_of(town).write(found[done])
@@ -30,9 +30,21 @@ test "no run of clerks ever spells two different surnames alike" {
   var seen = Set<Text>()
   for stem in Stem.all {
     for is_twin in [false, true] {
-      for spelling in all_spellings(Surname { stem, is_twin }) {
+      for spelling in all_spellings(Surname { stem, is_twin }.original()) {
         expect not seen.has(spelling)
         seen.add(spelling)
+      }
+    }
+  }
+}
+
+test "a half surname, however it's spelled, starts only its own family's names" {
+  stem = each(Stem.all)
+  halves = all_spellings(stem.name)
+  for other in Stem.all {
+    for is_twin in [false, true] {
+      for spelling in all_spellings(Surname { stem: other, is_twin }.original()) {
+        expect halves.any(half => spelling.starts_with(half)) == (other == stem)
       }
     }
   }

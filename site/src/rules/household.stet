@@ -3,6 +3,7 @@ import json { Json }
 import ./atlas { Book, Country, Page }
 import ./clerks
 import ./names { Sex, Surname, Trade }
+import ./readings
 
 // Nobody younger has a trade, or travels without a parent.
 pub const working_age = 15
@@ -151,6 +152,7 @@ pub spec fn on_papers(cast: Cast, stops: [Stop], role: Role, year: Int) -> [u8] 
 // A person's surname as their papers had it by the end of this year.
 pub fn Household.spelling(self, role: Role, year: Int) -> Text {
   claim result.bytes == names.with_capital(on_papers(@cast, @stops, role, year))
+  claim readings.reads_as(result, @cast.get(role).surname)
 
   proof follows_papers(self, role, year, @stops.size)
   towns = @stops

@@ -3,6 +3,7 @@ import json { Json }
 import ./atlas
 import ./household { Blot, Household, Role, Stage, Stop, party_at }
 import ./names { Stem, Surname, Trade }
+import ./readings
 
 // Besides its entries in the books, a household may leave a suitcase or write to claim one.
 pub type Paper = suitcase | entry(Stage) | letter
@@ -64,6 +65,34 @@ pub fn Line.facts(self) -> List<Fact> {
   if @age is some(age) { facts.push(:born(@year - age)) }
   if @trade is some(trade) { facts.push(:trade(trade)) }
   facts + @companions.map(given => Fact.companion(given))
+}
+
+// Whether a player could take the fact from the line. It doesn't read `surname`, which is never
+// shown.
+pub spec fn Line.shows(self, fact: Fact) -> Bool {
+  match fact {
+    :given(given) => @given == given
+    :stem(stem) => readings.starts_as(@spelling, stem)
+    :surname(surname) => readings.reads_as(@spelling, surname)
+    :born(year) => @age is some(age) and year + age == @year
+    :trade(trade) => @trade == trade
+    :companion(given) => @companions.has(given)
+  }
+}
+
+// The judge goes by all that the player can read in a line, and by nothing else.
+pub proof fn facts_are_shown(home: Household, paper: Paper, role: Role) {
+  claim if read_line(home, paper, role) is some(line) {
+    every fact: Fact { line.facts().has(fact) == line.shows(fact) }
+  }
+
+  if read_line(home, paper, role) is some(line) {
+    if line.is_torn {
+      readings.half_is_legible(line.surname.stem)
+    } else {
+      readings.whole_is_legible(line.spelling, line.surname)
+    }
+  }
 }
 
 pub fn Fact.is_true_of(self, home: Household, role: Role) -> Bool {
