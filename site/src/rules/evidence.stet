@@ -53,6 +53,15 @@ pub fn judge(people: Population, link: Link) -> Verdict? {
   // A player who has found the right person is never told that the records disagree.
   claim if result is some(:contradicted) { link.to.person() != link.from.person() }
 
+  // Any two lines get a verdict, and they're said to disagree exactly when two of their facts do.
+  claim match (people.line(link.from), people.line(link.to)) {
+    (some(from), some(to)) => result is not none
+      and (result is some(:contradicted)) == any ours in from.facts() {
+        any theirs in to.facts() { are_at_odds(ours, theirs) }
+      }
+    else => result is none
+  }
+
   a = try people.line(link.from)
   b = try people.line(link.to)
   shared = shared_facts(a, b)
@@ -62,4 +71,40 @@ pub fn judge(people: Population, link: Link) -> Verdict? {
   if namesakes.is_empty() { return :accepted }
   prove namesakes[0] != link.from.person() and people.fits(namesakes[0], shared)
   :inconclusive(namesakes.size)
+}
+
+// However many pages a player reads, they never find another person's line that shows all that an
+// accepted link rests on.
+pub proof fn no_namesake_turns_up(people: Population, link: Link, other: Mention) {
+  require judge(people, link) is some(:accepted) and other.person() != link.from.person()
+
+  spec lines = (people.line(link.from), people.line(link.to), people.line(other))
+  claim if lines is (some(a), some(b), some(c)) {
+    any fact: Fact { a.shows(fact) and b.shows(fact) and not c.shows(fact) }
+  }
+
+  if lines is (some(a), some(b), some(c)) {
+    shows_its_facts(people, link.from)
+    shows_its_facts(people, link.to)
+    shows_its_facts(people, other)
+    home = people.households[other.record.household]
+    prove not people.fits(other.person(), shared_facts(a, b))
+    prove people.fits(other.person(), c.facts())
+    prove shared_facts(a, b).any(fact => not fact.is_true_of(home, other.role))
+    if shared_facts(a, b).first_where(fact => not fact.is_true_of(home, other.role)) is some(fact) {
+      prove shared_facts(a, b).has(fact)
+      prove a.facts().has(fact) and b.facts().has(fact) and not c.facts().has(fact)
+      prove a.shows(fact) and b.shows(fact) and not c.shows(fact)
+    }
+  }
+}
+
+proof fn shows_its_facts(people: Population, mention: Mention) {
+  claim if people.line(mention) is some(line) {
+    every fact: Fact { line.facts().has(fact) == line.shows(fact) }
+  }
+
+  if people.households.get(mention.record.household) is some(home) {
+    records.facts_are_shown(home, mention.record.paper, mention.role)
+  }
 }
