@@ -12,9 +12,12 @@ pub type Case {
 }
   // Following the true chain wins, in a game that has only the usual allowance.
   claim follow(@people, @true_chain).is_solved()
+  // The heir is one of the claimants whose letters the player sees.
+  claim @letters.has(inquiry.heirs_letter)
 
 // Returns none if the family can't be traced through this population.
 pub fn Case.checked(take people: Population, letters: [Record]) -> Case? {
+  if not letters.has(inquiry.heirs_letter) { return none }
   papers = [Paper.suitcase] + Stage.all.map(stage => Paper.entry(stage)) + [Paper.letter]
   trail = papers.map(paper => Record { household: inquiry.family, paper })
   var true_chain = List<Link>()

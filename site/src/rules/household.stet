@@ -71,6 +71,9 @@ pub type Household {
   claim @stops.size > 0
   // Time runs forward, so nobody is in two towns in one year.
   claim every i in 1..@stops.size { @stops[i - 1].page.year < @stops[i].page.year }
+  // No stage is skipped or repeated, so a stage names one entry.
+  claim every i, stop in @stops { Int(stop.stage) == Int(@stops[0].stage) + i }
+  claim every stop in @stops { stop.page.town.book == stop.stage.book }
   // Nobody reaches another country without landing at its port.
   claim every i in 1..@stops.size {
     town = @stops[i].page.town
@@ -80,6 +83,14 @@ pub type Household {
   // Nobody is written down before they're born.
   claim every stop in @stops {
     every role in party_at(stop.stage) { @cast.get(role).born <= stop.page.year }
+  }
+  // Nobody marries under age.
+  claim every stop in @stops {
+    if stop.stage.book == :marriages {
+      every role in party_at(stop.stage)[..2] {
+        @cast.get(role).born + marrying_age <= stop.page.year
+      }
+    }
   }
 
 // Returns none if these people couldn't have lived these lives.

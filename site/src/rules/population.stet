@@ -45,13 +45,31 @@ pub fn Population.stop(self, record: Record) -> Stop? {
   (try @households.get(record.household)).stop_at(stage)
 }
 
+spec fn Population.is_on(self, record: Record, page: Page) -> Bool {
+  @stop(record) is some(stop) and stop.page == page
+}
+
 // The entries on a page, in order of date.
 pub fn Population.entries_on(self, page: Page) -> List<Record> {
+  claim every record: Record { result.has(record) == @is_on(record, page) }
+
   var found = List<(Int, Record)>()
   for index, home in @households {
-    for stop in home.stops {
-      if stop.page != page { continue }
-      found.push((stop.day, Record { household: index, paper: :entry(stop.stage) }))
+    invariant every record: Record {
+      found.any(it => it.1 == record) == (record.household < index and @is_on(record, page))
+    }
+
+    for at, stop in home.stops {
+      invariant every record: Record {
+        is_done = record.household < index
+          or (record.household == index
+            and Int(record.paper.stage()) < Int(home.stops[0].stage) + at)
+        found.any(it => it.1 == record) == (is_done and @is_on(record, page))
+      }
+
+      entry = Record { household: index, paper: :entry(stop.stage) }
+      prove @stop(entry) == stop
+      if stop.page == page { found.push((stop.day, entry)) }
     }
   }
 
