@@ -59,8 +59,8 @@ pub table Seal | title: Str {
 
 pub fn Seal.is_earned(self, game: Inquiry) -> Bool {
   match self {
-    // Each link but the letter's took one page.
-    :thrift => game.pages.size < game.links.size
+    // A page that has the family isn't wasted, even if the chain passes it by.
+    :thrift => game.pages.all(page => game.people.households[inquiry.family].is_on(page))
     :care => not game.has_blundered
     :wit => not game.was_helped
   }

@@ -1,5 +1,6 @@
 import ./atlas { Page }
 import ./deal
+import ./routes { accepted_links, every_chain, waste_requests }
 
 test "a single wasted request loses the seal for thrift" {
   wastes_one = each(false, true)
@@ -9,4 +10,46 @@ test "a single wasted request loses the seal for thrift" {
   for stop in puzzle.family().stops { _ = game.request(stop.page) }
   for link in puzzle.true_chain { _ = game.pin(link) }
   expect game.is_solved() and Seal.thrift.is_earned(game) != wastes_one
+}
+
+test "every way of winning every case earns all three seals, unless a page was the wrong one" {
+  set_time_limit(10m)
+  puzzle = deal.deal(each(1..=200))
+  last_link = try puzzle.true_chain.last()
+  for start in every_chain(puzzle, accepted_links(puzzle)) {
+    if start.is_solved() { expect Seal.all.all(seal => seal.is_earned(start)) }
+    if start.latest() != last_link.from.record { continue }
+
+    // A record that's skipped may still have been read, for its remark.
+    var reader = copy start, waster = copy start
+    for stop in puzzle.family().stops { _ = reader.request(stop.page) }
+    waste_requests(edit waster, leaving: start.requests_left() - 1)
+    expect reader.pin(last_link) == some(:accepted) and waster.pin(last_link) == some(:accepted)
+    expect Seal.all.all(seal => seal.is_earned(reader))
+    expect Seal.all.filter(seal => seal.is_earned(waster)) == [:care, :wit]
+  }
+}
+
+test "every case's story agrees with its records, and ends in the heir's signature" {
+  set_time_limit(10m)
+  puzzle = deal.deal(each(1..=200))
+  told = chapters(puzzle.family())
+  expect told.size == 7
+  var spelling = names.capitalized(puzzle.family().cast.elder.surname.original())
+  for i, chapter in told {
+    record = puzzle.true_chain[i].to.record
+    line = try puzzle.people.line(record.head())
+    town = (try puzzle.people.stop(record)).page.town
+    expect chapter.year == line.year and chapter.spelling == line.spelling
+    expect chapter.event.contains(town.title) or chapter.event.contains(town.house)
+    if line.spelling == spelling {
+      expect chapter.respelled_by is none
+    } else {
+      expect chapter.respelled_by == clerks.clerk_of(town).name
+    }
+
+    spelling = line.spelling
+  }
+
+  expect puzzle.people.line(inquiry.heirs_letter.head())?.spelling == spelling
 }
