@@ -45,6 +45,13 @@ pub fn Population.stop(self, record: Record) -> Stop? {
   (try @households.get(record.household)).stop_at(stage)
 }
 
+// What the page calls a record.
+pub fn Population.source(self, record: Record) -> Text {
+  if @stop(record) is some(stop) { return stop.page.title() }
+  line = @line(record.head()) else panic("a record has a head")
+  "{if record.paper == :suitcase { "Suitcase" } else { "Letter" }}, {line.year}"
+}
+
 spec fn Population.is_on(self, record: Record, page: Page) -> Bool {
   @stop(record) is some(stop) and stop.page == page
 }

@@ -1,9 +1,8 @@
 // How to play, and the archivist's hints.
 import widgets/dialog
 import ../desk
-import ../rules/case { Case }
-import ../rules/inquiry { Inquiry }
-import ./wording
+import ../rules/hints
+import ../rules/inquiry
 
 pub view HowToPlay() {
   <ol class="steps">
@@ -28,7 +27,7 @@ pub view Help(on.close) {
 
   fn ask() {
     desk.note_hint()
-    @given_hint = hint(desk.puzzle, desk.game)
+    @given_hint = hints.hint(desk.puzzle, desk.game)
     Window.focus("hint")
   }
 
@@ -47,18 +46,6 @@ pub view Help(on.close) {
       <button class="primary" on.click={on.close()}>"Back to the search"</button>
     </footer>
   </dialog.Dialog>
-}
-
-fn hint(puzzle: Case, game: Inquiry) -> Text? {
-  link = try puzzle.next_link(game)
-  (people, record) = (puzzle.people, link.to.record)
-  name = (try people.line(link.to)).given
-  pin = "Pin {name} there to {name} in {wording.source(people, link.from.record)}."
-  stop =
-    people.stop(record) else return "Read letter {(try puzzle.letters.find(record)) + 1}. {pin}"
-  if not game.pages.has(stop.page) { return "The page that you need is {stop.page.title()}." }
-  position = try people.entries_on(stop.page).find(record)
-  "Look at entry {position + 1} in {stop.page.title()}. {pin}"
 }
 
 // It's shown whether or not the case can still be won, since saying which would be a hint.

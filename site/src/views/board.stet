@@ -50,7 +50,7 @@ view Card(record: Record) {
 
   <div class="index-card">
     <p class="kicker">{wording.kind(record.paper)}</p>
-    <h3>{wording.source(people, record)}</h3>
+    <h3>{people.source(record)}</h3>
     for line in lines key line.given {
       <p class="person handwritten">
         <span>"{line.name()} "</span>

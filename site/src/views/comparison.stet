@@ -84,7 +84,7 @@ fn likely_link(to: Mention) -> Link {
 
 fn caption(mention: Mention) -> Text {
   people = desk.puzzle.people
-  "{people.line(mention)?.given else ""} · {wording.source(people, mention.record)}"
+  "{people.line(mention)?.given else ""} · {people.source(mention.record)}"
 }
 
 view Side(title: Str, shown: Mention, choices: [Mention], is_fixed: Bool, on.choose: Mention) {

@@ -1,7 +1,6 @@
 // Small pieces of wording that several views share.
 import ../rules/household { Cast, DayOfYear, Role, Stage }
 import ../rules/names { Sex }
-import ../rules/population { Population, Record }
 import ../rules/records { Paper }
 
 pub fn kind(paper: Paper) -> Text {
@@ -10,12 +9,6 @@ pub fn kind(paper: Paper) -> Text {
     :entry(stage) => stage.book.title
     :letter => "The heir's letter"
   }
-}
-
-pub fn source(people: Population, record: Record) -> Text {
-  if people.stop(record) is some(stop) { return stop.page.title() }
-  line = people.line(record.head()) else panic("a record has a head")
-  "{if record.paper == :suitcase { "Suitcase" } else { "Letter" }}, {line.year}"
 }
 
 const months: List<(Text, Int)> = [
