@@ -1,5 +1,5 @@
 import test_tabs { BrowserTab, css, open_tab }
-import ./playing { allowance, request, return_to_heir, trace_family }
+import ./playing { allowance, request, return_to_heir, skip_to_wedding, trace_family }
 
 with test_tabs
 
@@ -36,7 +36,19 @@ test "a player who has run out of requests is offered a fresh start" {
   for year in 1900..1909 { request(tab, "Gullwick", year) }
   expect not tab.is_visible("Start again")
   request(tab, "Gullwick", 1880)
+  expect hint(tab) == "Too few requests are left to reach the heir. Start again, from the shelves."
   tab.click("Start again")
   tab.click("Clear my desk")
   expect allowance(tab) == "10 requests left"
+}
+
+test "a hint spends the last request on the page that still wins" {
+  set_time_limit(180s)
+  tab = open_tab("/")
+  skip_to_wedding(tab)
+  for year in 1900..1908 { request(tab, "Gullwick", year) }
+  expect hint(tab) == "The page that you need is Orlavets, 1914."
+  request(tab, "Orlavets", 1914)
+  expect hint(tab)
+    == "Look at entry 5 in Orlavets, 1914. Pin Edda there to Edda in Montaubry, 1890."
 }

@@ -38,6 +38,13 @@ pub fn trace_family(tab: BrowserTab, from: Size = 0, to: Size = 7) {
   }
 }
 
+// Bruno's own line at his wedding can be pinned straight to the suitcase.
+pub fn skip_to_wedding(tab: BrowserTab) {
+  request(tab, "Montaubry", 1890)
+  pin_line(tab, 10)
+  tab.click("Follow the lead")
+}
+
 pub fn return_to_heir(tab: BrowserTab) {
   tab.click("Ruben Branoviets")
   tab.click("Pin them together")

@@ -18,8 +18,7 @@ pub type Case {
 // Returns none if the family can't be traced through this population.
 pub fn Case.checked(take people: Population, letters: [Record]) -> Case? {
   if not letters.has(inquiry.heirs_letter) { return none }
-  papers = [Paper.suitcase] + Stage.all.map(stage => Paper.entry(stage)) + [Paper.letter]
-  trail = papers.map(paper => Record { household: inquiry.family, paper })
+  trail = family_records()
   var true_chain = List<Link>()
   for i in 1..trail.size {
     true_chain.push(try find_link(people, trail[i - 1], trail[i]))
@@ -27,6 +26,11 @@ pub fn Case.checked(take people: Population, letters: [Record]) -> Case? {
 
   if not follow(people, true_chain).is_solved() { return none }
   Case { people, letters, true_chain }
+}
+
+fn family_records() -> List<Record> {
+  papers = [Paper.suitcase] + Stage.all.map(stage => Paper.entry(stage)) + [Paper.letter]
+  papers.map(paper => Record { household: inquiry.family, paper })
 }
 
 fn find_link(people: Population, earlier: Record, later: Record) -> Link? {
@@ -51,6 +55,14 @@ pub fn follow(people: Population, chain: [Link]) -> Inquiry {
 }
 
 pub fn Case.family(self) -> read Household { @people.households[inquiry.family] }
+
+// A link for any two of the family's records that can be pinned together, shortcuts included.
+pub fn Case.sound_links(self) -> List<Link> {
+  trail = family_records()
+  trail.flat_map(from => {
+    trail.filter(to => to != from).filter_map(to => find_link(@people, from, to))
+  })
+}
 
 // The link that would take this game further, or none if it's won.
 pub fn Case.next_link(self, game: Inquiry) -> Link? {
