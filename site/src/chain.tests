@@ -1,5 +1,5 @@
 import test_tabs { css, open_tab }
-import ./playing { trace_family }
+import ./playing { skip_to_wedding, trace_family }
 
 with test_tabs
 
@@ -35,4 +35,21 @@ test "the chart draws the route only as far as it's been pinned" {
   expect tab.count(css(".leg")) == 0
   trace_family(tab, from: 1, to: 2)
   expect tab.attribute(css(".leg"), "d") == "M250 345L120 362"
+}
+
+test "a record that's pinned out of order takes its place, and the lead stays the latest" {
+  set_time_limit(120s)
+  tab = open_tab("/")
+  skip_to_wedding(tab)
+  lead = tab.texts(css(".lead p"))
+  trace_family(tab, from: 1, to: 2)
+  expect tab.texts(css(".lead h2")) == ["Lead from Montaubry, 1890"]
+  expect tab.texts(css(".lead p")) == lead
+  tab.reload()
+  expect tab.texts(css(".board h3")) == ["Suitcase, 1880", "Fontaube, 1886", "Montaubry, 1890"]
+  expect tab.texts(css(".knot")) == [
+    "Olga (Montaubry, 1890): born 1861, glover, with Bruno",
+    "Bruno (Suitcase, 1880): born 1862, hatter, with Olga",
+  ]
+  expect tab.texts(css(".gap, .tally")) == ["Wanted: Passenger list", "5 links to the heir"]
 }

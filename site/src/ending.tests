@@ -1,5 +1,7 @@
 import test_tabs { css, open_tab }
-import ./playing { allowance, fill_slip, request, return_to_heir, trace_family }
+import ./playing {
+  allowance, fill_slip, pin_line, request, return_to_heir, skip_to_wedding, trace_family,
+}
 
 with test_tabs
 
@@ -51,4 +53,19 @@ test "the case can still be won after three wasted requests and two wrong claima
   return_to_heir(tab)
   expect allowance(tab) == "0 requests left"
     and tab.texts(css(".earned .title")) == ["No hint taken"]
+}
+
+test "a chain that skips five records, one of them read, still earns every seal and the whole story" {
+  set_time_limit(180s)
+  tab = open_tab("/")
+  request(tab, "Belancre", 1884)
+  skip_to_wedding(tab)
+  request(tab, "Orlavets", 1914)
+  pin_line(tab, 15)
+  tab.click("Read the letters")
+  return_to_heir(tab)
+  tab.reload()
+  expect tab.is_visible("Returned to Ruben Branoviets") and allowance(tab) == "7 requests left"
+  expect tab.count(css(".earned")) == 3 and tab.count(css(".event")) == 7
+  expect tab.count(css(".gap")) == 0 and tab.texts(css(".tally")) == ["The chain is complete"]
 }

@@ -1,5 +1,8 @@
+import json
 import test_tabs { BrowserTab, css, open_blank_tab, wait }
 import ./playing { allowance, trace_family }
+import ./rules/case
+import ./rules/deal
 
 with test_tabs
 
@@ -39,4 +42,20 @@ test "the shelves show another suitcase as returned only if its chain holds" {
   tab.click("Shelves")
   wait(1s)
   expect tab.is_visible(label)
+}
+
+fn winning_save(number: deal.CaseNumber) -> Text {
+  puzzle = deal.deal(number)
+  "[{number}, {json.encode(case.follow(puzzle.people, puzzle.true_chain).saved())}]"
+}
+
+// The saves are made by native code, so this also checks that the page's JavaScript deals alike.
+test "other suitcases end with their own heirs, and lead on to one that hasn't gone home" {
+  set_time_limit(120s)
+  (number, heir) = each((2, "Hanna Yelshouc"), (200, "Bruno Veysrouph"))
+  games = [winning_save(1), winning_save(2), winning_save(200)].join(", ")
+  tab = open_with(`{"number": ` + "{number}" + `, "games": [` + games + "]}")
+  expect tab.is_visible("Returned to {heir}") and tab.count(css(".earned")) == 3
+  tab.click("Take down the next suitcase")
+  expect tab.texts(css("#top hgroup p")) == ["Lost Property Office, 1931 · Item No. 3"]
 }

@@ -10,14 +10,15 @@ import ./wording
 
 pub view Board() {
   chain = desk.game.chain()
+  cards = desk.game.records()
   steps_left = desk.puzzle.true_chain.size - desk.game.latest().paper.order()
 
   <aside class="board" aria-labelledby="board-title">
     <h2 id="board-title" class="kicker">"Chain of evidence"</h2>
     <ol follow={chain.size} tabindex="0" aria-label="Pinned records">
       <li><Card record={inquiry.suitcase}/></li>
-      for link in chain key link.to.record.paper.order() {
-        <li><Knot link={link}/><Card record={link.to.record}/></li>
+      for i, link in chain key link.to.record.paper.order() {
+        <li><Knot link={link} above={cards[i]}/><Card record={link.to.record}/></li>
       }
       if desk.puzzle.next_link(desk.game) is some(next) {
         <li class="gap kicker">"Wanted: {wording.kind(next.to.record.paper)}"</li>
@@ -36,12 +37,14 @@ pub view Board() {
   </aside>
 }
 
-// What the thread between two cards rests on.
-view Knot(link: Link) {
+// What the thread between two cards rests on. A record that was pinned out of order may hang from
+// another card than the one above it, and then this says which.
+view Knot(link: Link, above: Record) {
   from = desk.puzzle.people.line(link.from) else return
   to = desk.puzzle.people.line(link.to) else return
+  place = if link.from.record == above { "" } else { " ({desk.puzzle.people.source(link.from.record)})" }
 
-  <p class="knot">"{to.given}: {findings.grounds(from, to).join(", ")}"</p>
+  <p class="knot">"{to.given}{place}: {findings.grounds(from, to).join(", ")}"</p>
 }
 
 view Card(record: Record) {
