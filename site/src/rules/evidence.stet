@@ -69,6 +69,8 @@ pub fn judge(people: Population, link: Link) -> Verdict? {
   if contradict(a, b) { return :contradicted }
   namesakes = people.all_who_fit(shared).filter(id => id != link.from.person())
   if namesakes.is_empty() { return :accepted }
+
+  // The first namesake is the person whom the link fails to exclude.
   prove namesakes[0] != link.from.person() and people.fits(namesakes[0], shared)
   :inconclusive(namesakes.size)
 }
@@ -89,7 +91,6 @@ pub proof fn no_namesake_turns_up(people: Population, link: Link, other: Mention
     shows_its_facts(people, other)
     home = people.households[other.record.household]
     prove not people.fits(other.person(), shared_facts(a, b))
-    prove people.fits(other.person(), c.facts())
     prove shared_facts(a, b).any(fact => not fact.is_true_of(home, other.role))
     if shared_facts(a, b).first_where(fact => not fact.is_true_of(home, other.role)) is some(fact) {
       prove shared_facts(a, b).has(fact)

@@ -72,17 +72,12 @@ pub fn Inquiry.resume(people: Population, saved: Save) -> Inquiry {
 
   var game = Inquiry(people)
   for at, page in saved.pages {
-    invariant identical(game.people, people) and game.links.is_empty()
-    invariant every held in game.pages { saved.pages.has(held) }
     invariant if is_lawful(people, saved) { game.pages == saved.pages[..at] }
 
     _ = game.request(page)
   }
 
   for at, link in saved.links {
-    invariant identical(game.people, people)
-    invariant every held in game.pages { saved.pages.has(held) }
-    invariant every pinned in game.links { saved.links.has(pinned) }
     invariant if is_lawful(people, saved) {
       game.pages == saved.pages and game.links == saved.links[..at]
     }

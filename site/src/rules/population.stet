@@ -62,10 +62,6 @@ pub fn Population.entries_on(self, page: Page) -> List<Record> {
 
   var found = List<(Int, Record)>()
   for index, home in @households {
-    invariant every record: Record {
-      found.any(it => it.1 == record) == (record.household < index and @is_on(record, page))
-    }
-
     for at, stop in home.stops {
       invariant every record: Record {
         is_done = record.household < index
@@ -75,6 +71,8 @@ pub fn Population.entries_on(self, page: Page) -> List<Record> {
       }
 
       entry = Record { household: index, paper: :entry(stop.stage) }
+
+      // No household has a stage twice, so the record leads back to this very stop.
       prove @stop(entry) == stop
       if stop.page == page { found.push((stop.day, entry)) }
     }

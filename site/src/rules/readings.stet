@@ -224,5 +224,4 @@ pub proof fn half_is_legible(stem: Stem) {
   claim every other: Stem { starts_as(with_capital(stem.name), other) == (other == stem) }
 
   has_one_reading(glossary, stem.name, stem, none, stem.name)
-  prove after_clerks(stem.name, List<Town>()) == stem.name.bytes
 }
