@@ -1,6 +1,7 @@
 import test_tabs { css, open_tab }
 import ./playing { request }
 import ./rules/atlas { Town }
+import ./rules/clerks { clerk_of }
 import ./rules/leads { Landmark }
 
 with test_tabs
@@ -57,6 +58,10 @@ test "each clerk's habits are listed, and can be tried on a name" {
   tab = open_tab("/")
   tab.click("Clerks")
   expect tab.count(css(".habits")) == 15 and tab.texts(css(".habits"))[0] == "v for w and s for ss"
+  expect tab.texts(css(".habits")) == Town.all.map(town => {
+    clerk_of(town).habits.map(habit => "{habit.writes} for {habit.sees}").join(" and ")
+  })
+
   tab.type("Try a surname", " WEISS ")
   expect tab.texts(css(".copied"))[..3] == ["Veis", "Weyss", "Weiss"]
   tab.type("Try a surname", "Éwa")

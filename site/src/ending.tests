@@ -55,7 +55,7 @@ test "the case can still be won after three wasted requests and two wrong claima
     and tab.texts(css(".earned .title")) == ["No hint taken"]
 }
 
-test "a chain that skips five records, one of them read, still earns every seal and the whole story" {
+test "a chain that skips five records, one of them read, earns every seal and the whole story" {
   set_time_limit(180s)
   tab = open_tab("/")
   request(tab, "Belancre", 1884)

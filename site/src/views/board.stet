@@ -42,11 +42,8 @@ pub view Board() {
 view Knot(link: Link, above: Record) {
   from = desk.puzzle.people.line(link.from) else return
   to = desk.puzzle.people.line(link.to) else return
-  place = if link.from.record == above {
-    ""
-  } else {
-    " ({desk.puzzle.people.source(link.from.record)})"
-  }
+  source = desk.puzzle.people.source(link.from.record)
+  place = if link.from.record == above { "" } else { " ({source})" }
 
   <p class="knot">"{to.given}{place}: {findings.grounds(from, to).join(", ")}"</p>
 }
