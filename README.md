@@ -11,7 +11,8 @@ that it's theirs. Trace its family through the archives of five invented countri
 
 There are 200 numbered suitcases, and the browser keeps your progress on each. Pins and hints are
 free, but the ending gives a seal each for no wasted request, no refused pin and no hint. An
-unproven pin loses no seal, since the namesake may be on a page that you haven't seen.
+unproven pin loses no seal, since the namesake may be on a page that you haven't seen. A request is
+wasted only if the family isn't on its page, so you may leave a record out of your chain.
 
 It's written in Stet, whose pages are experimental. It has been tried only in Chromium.
 
@@ -22,42 +23,75 @@ It's written in Stet, whose pages are experimental. It has been tried only in Ch
 
 ## The rules, and how they're kept
 
+Each proof is about calls that return. None says that the code can't panic or loop.
+
 **Every record comes from one consistent population.**
 - Proved: each name, birth year, trade and companion that's taken from a record is true of its
-  person. Nobody is in two towns in a year, is entered before they're born, or reaches another country
-  except by its port. The year behind a remark is that of the household's next entry.
-- Only tested: which entries a page has, the remarks' wording, and that nobody marries under age.
+  person. Nobody is in two towns in a year, is entered before they're born, marries under age, or
+  reaches another country except by its port. A page has all the entries of its town and year, and no
+  others. The year behind a remark is that of the household's next entry.
+- Only tested: that a line gives every detail that isn't blotted, that a page lists each entry once and
+  by date, and the remarks' wording.
 
 **Spellings change only by the listed clerks' habits.** A clerk copies a surname from its bearer's
 last papers, so changes add up, and a child inherits them. Given names never change, and nor does
 marriage change a surname.
-- Only tested: every surname in the books of all 200 cases is what that page's clerk makes of the
-  spelling before. No run of clerks spells two different surnames alike.
+- Proved: every surname in the books is what that page's clerk makes of the spelling before. A letter
+  is signed as the last clerk left the name, and the tag has the first half of the original.
+- Only tested: that the Clerks screen lists those same habits.
 
 **A link is accepted only when its records share enough details to exclude every namesake.**
 - Proved: a link is judged sound exactly when the facts that both lines give fit nobody else in the
-  population, on any page. Two different people are never linked, and no stranger's record or letter
-  gets into the chain. Two lines about one person are never said to contradict each other.
-- Only tested: that the facts taken from a line are just those that the player can read in it, and
-  the sentences that explain a verdict.
+  population, on any page. Two different people are never linked, and two lines about one person are
+  never said to contradict each other.
+- Proved: a line's facts are just those that can be read from its given name, spelling, age, trade and
+  companions. No run of clerks spells two surnames alike, or makes a name begin with a half surname
+  that isn't its own. That rests on a list of all possible spellings, which every build checks, so a
+  new name or habit that broke it would stop the build. (Each half does belong to two look-alike
+  surnames, and the judge allows for both.)
+- Proved: every link in a chain is sound, starts from the chain as it then was, and ends on a letter
+  or on a page that the player holds. No stranger's record gets in, and nobody wins without a page.
+- Only tested: which kinds of detail count as a contradiction, the number of namesakes in a verdict,
+  and the sentences that explain it.
 
 **The true chain always fits within the allowance.**
 - Checked on every deal: a case is played through under the ordinary rules, and is dealt again unless
-  that wins. It's proved that no case gets past this check, that no game has more pages than the
-  allowance, and that a page that's already held is free.
+  that wins and the heir's letter is among the claimants'. It's proved that no case gets past this
+  check, that no game has more pages than the allowance, and that a page that's already held is free.
 - Only tested: that dealing ends, and that a player who goes only by the clues wins in seven requests
   with no guess. Both are tested for all 200 cases.
 
-Nothing that the page draws is proved. Page tests play suitcase No. 1 to its end, with mistakes,
-hints, reloads and a second tab, and check each screen on a phone's width.
+**A number always means the same case.** A save holds only that number and the player's moves.
+- Only tested: all 200 cases match site/src/rules/catalog.txt, which has a checksum of each one's
+  people, entries and letters. Don't rewrite that file to get a change through, since players would
+  lose their chains. That test runs natively, and page tests open won games of Nos. 1, 2 and 200 in
+  JavaScript. To check them all there, run `stet test --js site/src/rules/catalog.tests`.
 
-A save holds a case's number and the player's moves, so a change to how cases are dealt changes the
-families under games that are in progress.
+**A save is judged, by playing its moves again.** A move that the rules refuse is dropped.
+- Proved: a resumed game keeps the rules for chains and requests, and has no page or link that wasn't
+  in the save. A game that was played by the rules comes back unchanged.
+- Only tested: writing and reading the JSON, including a save from the first release, and that the page
+  resumes each save in its own case. The shelves open on what the saves say, and then check each win in
+  turn, since that takes a deal.
+- Not checked: a save that's been edited can hide a wasted page, a refused pin or a hint, and so gain a
+  seal. "Take down the next suitcase" passes over any whose save says that it's won.
+
+**Hints and the ending suit any chain,** even one that skips records or was pinned out of order. A hint
+follows the family's life from the latest record, takes a shortcut if the requests that are left need
+one, and says so if the game can't be won.
+- Proved: the link behind a hint goes from the chain to a new record, which the player holds or can
+  still request.
+- Only tested, for every set of records that a chain can have in all 200 cases: that doing what a hint
+  says adds a link, that with up to three requests left the hints win whenever anyone could, and that
+  only a wrong page loses the seal for thrift. Each case's story is compared with its records.
+
+Nothing that the page draws is proved. Page tests play suitcase No. 1 to its end, with mistakes,
+hints, shortcuts, reloads and a second tab, and check each screen on a phone's width.
 
 ## The code
 
 - site/src/rules/ has the rules, with no state or views. Start at household, records, evidence and
-  inquiry. deal makes a case, with lives, namesakes and crowd.
+  inquiry. deal makes a case, with lives, namesakes and crowd. readings is only for the proofs.
 - site/src/desk.stet has the state, and site/src/views/ has the views, each with its styles.
 
 Of Stet's parts, the page uses the look, tabs, dialog, icons, data_table (the ledgers and the clerks)
