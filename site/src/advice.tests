@@ -52,3 +52,17 @@ test "a hint spends the last request on the page that still wins" {
   expect hint(tab)
     == "Look at entry 5 in Orlavets, 1914. Pin Edda there to Edda in Montaubry, 1890."
 }
+
+test "a hint for one suitcase goes when another tab takes down another" {
+  set_time_limit(120s)
+  tab = open_tab("/")
+  tab.click("Help")
+  tab.click("Take a hint")
+  expect tab.texts(css("#hint")) == ["The page that you need is Belancre, 1884."]
+  other = open_tab("/")
+  other.click("Shelves")
+  other.click("No. 2, not begun")
+  expect tab.has_text(css("#top"), "Item No. 2") and tab.count(css("#hint")) == 0
+  tab.click("Take a hint")
+  expect tab.texts(css("#hint")) == ["The page that you need is Skarhaven, 1885."]
+}
