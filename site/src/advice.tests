@@ -1,5 +1,9 @@
+import json
 import test_tabs { BrowserTab, css, open_tab }
 import ./playing { allowance, request, return_to_heir, skip_to_wedding, trace_family }
+import ./rules/case
+import ./rules/deal
+import ./rules/hints
 
 with test_tabs
 
@@ -65,4 +69,34 @@ test "a hint for one suitcase goes when another tab takes down another" {
   expect tab.has_text(css("#top"), "Item No. 2") and tab.count(css("#hint")) == 0
   tab.click("Take a hint")
   expect tab.texts(css("#hint")) == ["The page that you need is Skarhaven, 1885."]
+}
+
+test "whatever another tab saves, a hint that shows is right for that game, and was paid for" {
+  set_time_limit(120s)
+  (number, link_count, is_paid) = (each(1, 2), each(0, 1, 8), each(false, true))
+  puzzle = deal.deal(number)
+  var game = case.follow(puzzle.people, puzzle.true_chain[..link_count])
+  if is_paid { game.note_hint() }
+  right = hints.hint(puzzle, game) else ""
+
+  tab = open_tab("/")
+  tab.click("Help")
+  tab.click("Take a hint")
+  games = "[[{number}, {json.encode(game.saved())}]]"
+  tab.store(:local, "progress", "\{\"number\": {number}, \"games\": {games}}")
+  if tab.is_visible(css("#hint")) {
+    expect is_paid and not game.is_solved()
+  } else if not game.is_solved() {
+    tab.click("Take a hint")
+  }
+
+  expect tab.texts(css("#hint")).join("") == right
+}
+
+test "a tab that hasn't heard of a new suitcase gets no free hint for it" {
+  tab = open_tab("/")
+  tab.click("Help")
+  tab.store(:local, "progress", `{"number": 2}`, is_heard: false)
+  tab.click("Take a hint")
+  expect tab.has_text(css("#top"), "Item No. 2") and tab.count(css("#hint")) == 0
 }
