@@ -125,7 +125,11 @@ pub action start_again() {
   }
 }
 
-pub fn note_hint() {
+// Returns the game that the hint was noted in.
+pub fn note_hint() -> Inquiry {
   (case_number, people) = (@number, @puzzle.people)
-  @progress.change(it => it.play(case_number, people, (edit now) => now.note_hint()))
+  @progress.change(it => it.play(case_number, people, (edit now) => {
+    now.note_hint()
+    now
+  }))
 }

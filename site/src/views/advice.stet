@@ -2,7 +2,7 @@
 import widgets/dialog
 import ../desk
 import ../rules/hints
-import ../rules/inquiry
+import ../rules/inquiry { Inquiry }
 
 pub view HowToPlay() {
   <ol class="steps">
@@ -23,11 +23,14 @@ pub view HowToPlay() {
 }
 
 pub view Help(on.close) {
-  var given_hint: Text? = none
+  var hinted_game: Inquiry? = none
+
+  // A hint holds only for the game that paid for it, and another tab may have changed that.
+  live given_hint: Text? =
+    if @hinted_game == desk.game { hints.hint(desk.puzzle, desk.game) } else { none }
 
   fn ask() {
-    desk.note_hint()
-    @given_hint = hints.hint(desk.puzzle, desk.game)
+    @hinted_game = desk.note_hint()
     Window.focus("hint")
   }
 
