@@ -62,3 +62,13 @@ test "neither a second tab nor a reload gives an eleventh request" {
   both[0].reload()
   expect allowance(both[0]) == "0 requests left"
 }
+
+test "a slip that was filled in for one suitcase can't be sent for another" {
+  set_time_limit(120s)
+  (tab, other) = (open_tab("/"), open_tab("/"))
+  fill_slip(tab, "Belancre", "1884")
+  expect tab.is_enabled("Request this page")
+  other.click("Shelves")
+  other.click("No. 2, not begun")
+  expect tab.has_text(css("#top"), "Item No. 2") and tab.is_disabled("Request this page")
+}
