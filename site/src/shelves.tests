@@ -1,5 +1,6 @@
-import test_tabs { css, open_blank_tab, open_tab }
-import ./playing { allowance, trace_family }
+import test_tabs { css, open_blank_tab, open_tab, role }
+import ./desk { Screen }
+import ./playing { allowance, fill_slip, pick_line, trace_family }
 
 with test_tabs
 
@@ -16,6 +17,31 @@ test "each suitcase keeps its own progress" {
   tab.click("Shelves")
   tab.click("No. 1, begun")
   expect allowance(tab) == "9 requests left" and tab.count(css(".board h3")) == 2
+}
+
+type Leftover = slip | open_page | comparison
+
+test "a suitcase looks as it would in a new tab, whatever was left out from the last one" {
+  set_time_limit(120s)
+  tab = open_tab("/")
+
+  // Both suitcases hold these pages.
+  pages = `{"pages": [{"town": "belancre", "year": 1884}, {"town": "gullwick", "year": 1900}]}`
+  tab.store(:local, "progress", `{"games": [[1, ` + pages + "], [2, " + pages + "]]}")
+  tab.click("Pages")
+  match each(Leftover.all) {
+    :slip => fill_slip(tab, "Fontaube", "1886")
+    :open_page => tab.click(role(:button, "Belancre, 1884"))
+    :comparison => pick_line(tab, 1)
+  }
+
+  fresh = open_tab("/")
+  fresh.click("Shelves")
+  fresh.click("No. 2, begun")
+  for screen in Screen.all {
+    for either in [tab, fresh] { either.click(screen.title) }
+    expect tab.screen() == fresh.screen()
+  }
 }
 
 test "starting again asks first, and then clears the desk" {
