@@ -55,6 +55,13 @@ pub var candidate: Mention? = none
 pub live open_page: Page? =
   @game.pages.first_where(page => page == @chosen_page) else @game.pages.last()
 
+// Another suitcase opens at its own latest page.
+task forget_chosen_page {
+  restart on @number
+
+  @chosen_page = none
+}
+
 pub fn save_for(case_number: Int) -> Save { @saves.get(case_number) else Save {} }
 
 pub fn show(next: Screen) { @screen = next }

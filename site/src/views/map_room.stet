@@ -22,11 +22,20 @@ live is_held = desk.game.pages.any(page => page == @wanted)
 live can_spend = desk.game.requests_left() > 0 and not desk.game.is_solved()
 live can_send = @wanted is not none and (@is_held or @can_spend)
 
+fn clear_slip() { (@town, @typed_year) = (none, "") }
+
+// A slip is for one suitcase, and any tab can take down another.
+task clear_old_slip {
+  restart on desk.number
+
+  clear_slip()
+}
+
 fn send_slip() {
   page = @wanted else return
   if not @can_send { return }
   desk.request(page)
-  (@town, @typed_year) = (none, "")
+  clear_slip()
 }
 
 pub view MapRoom() {
