@@ -1,4 +1,4 @@
-import test_tabs { css, open_tab }
+import test_tabs { css, open_tab, role }
 import ./playing { request }
 import ./rules/atlas { Town }
 import ./rules/clerks { clerk_of }
@@ -68,6 +68,13 @@ test "each clerk's habits are listed, and can be tried on a name" {
   expect tab.texts(css(".copied"))[0] == "Éva"
   tab.type("Try a surname", "")
   expect tab.count(css(".changed")) == 0
+}
+
+test "sorting the clerks by town puts Abbotsmere first" {
+  tab = open_tab("/")
+  tab.click("Clerks")
+  tab.click(role(:button, "Town"))
+  expect tab.texts(css("tbody tr > :first-child"))[..2] == ["Abbotsmere", "Belancre"]
 }
 
 test "every screen fits a phone, where a page's headings still match its columns" {
