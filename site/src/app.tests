@@ -77,6 +77,23 @@ test "sorting the clerks by town puts Abbotsmere first" {
   expect tab.texts(css("tbody tr > :first-child"))[..2] == ["Abbotsmere", "Belancre"]
 }
 
+test "each of the clerks' columns that can be sorted goes by the words that it shows" {
+  set_time_limit(120s)
+  tab = open_tab("/")
+  tab.click("Clerks")
+  sortable = tab.texts(css("thead button"))
+  expect not sortable.is_empty()
+  for i, heading in tab.texts(css("thead th")) {
+    if not sortable.has(heading) { continue }
+    cells = css("tbody tr > :nth-child({i + 1})")
+    in_order = tab.texts(cells).sorted()
+    tab.click(role(:button, heading))
+    expect tab.texts(cells) == in_order
+    tab.click(role(:button, heading))
+    expect tab.texts(cells) == in_order.reversed()
+  }
+}
+
 test "every screen fits a phone, where a page's headings still match its columns" {
   set_time_limit(120s)
   tab = open_tab("/")
