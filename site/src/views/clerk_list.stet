@@ -6,18 +6,21 @@ import ../rules/clerks { clerk_of }
 import ../rules/names
 import ./details { Habits }
 
-data Post { town: Town, country: Text, clerk: Text }
+// A column is sorted by its field, so each has a field with the words that it shows.
+data Post { town: Town, place: Text, country: Text, clerk: Text }
 
 Post is fields.Fields
 
 const posts: List<Post> =
-  Town.all.map(town => Post { town, country: town.country.title, clerk: clerk_of(town).name })
+  Town.all.map(town => {
+    Post { town, place: town.title, country: town.country.title, clerk: clerk_of(town).name }
+  })
 
 var trial = "Weisskauff"
 
 pub view ClerkList() {
   live columns = [
-    data_table.column("town", "Town"),
+    data_table.column("place", "Town"),
     data_table.column("country", "Country", cell_class: "wide-only"),
     data_table.column("clerk", "Clerk"),
     data_table.column("habits", "Always writes", has_data: false),
@@ -41,7 +44,6 @@ pub view ClerkList() {
   <data_table.Table table={@table} label="Clerks" class="clerks">
     view cell(post, field) {
       match field {
-        "town" => "{post.town.title}"
         "habits" => <span class="habits"><Habits clerk={clerk_of(post.town)}/></span>
         "trial" => <Copied town={post.town}/>
         else => "{@table.cell_text(post, field)}"
