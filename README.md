@@ -14,6 +14,9 @@ free, but the ending gives a seal each for no wasted request, no refused pin and
 unproven pin loses no seal, since the namesake may be on a page that you haven't seen. A request is
 wasted only if the family isn't on its page, so you may leave a record out of your chain.
 
+All of a browser's tabs show the same suitcase. Taking down another clears a half-filled request slip,
+and a hint goes as soon as the game changes.
+
 It's written in Stet, whose pages are experimental. It has been tried only in Chromium.
 
     stet run --watch    # serves the page, and prints its address
@@ -21,15 +24,37 @@ It's written in Stet, whose pages are experimental. It has been tried only in Ch
     stet prove
     stet release        # writes the site to site/dist
 
+## Questions for the owner
+
+The spec leaves these open. Each says what the page does today, and then what it could do.
+
+1. **Should a chain have to cover all three moves?** Any sound link counts, so a player who guesses
+   the towns and years can win any case from two or three pages. In 43 cases, such as No. 3, a shortcut
+   can also lead to a remark that goes by the child's age, when no pinned record shows it. The chain
+   could be made to include each move.
+2. **Should pinning a newcomer cost a seal?** Choose someone who has no line in the chain yet, such as
+   Olga on No. 1's first page, and she's compared with Bruno. That pin is refused, though her entry is
+   the right one. The page could decline to pin two different given names.
+3. **Should the judge know that a spelling never changes back?** It takes any two spellings of a surname
+   to agree. So in No. 2, a rival who signs Yelshauk is unproven and not refused, though the heir was
+   already Yelshouc. It could refuse such a pin. No stranger is accepted either way.
+4. **Should the player be told of a save that can't be read?** One bad value, such as the year 1925,
+   makes all 200 suitcases look unbegun, with no message. The old text is kept in the browser under
+   `progress.unread`. The page could say so, or drop just that game.
+5. **Does cheating by an edited save matter?** It can gain a seal, or make "Take down the next suitcase"
+   pass over one that wasn't won. Only a server could stop the first. Stopping the second would take a
+   deal for each suitcase that's passed over, which comes to seconds for a player who has won most.
+
 ## The rules, and how they're kept
 
 Each proof is about calls that return. None says that the code can't panic or loop.
 
 **Every record comes from one consistent population.**
 - Proved: each name, birth year, trade and companion that's taken from a record is true of its
-  person. Nobody is in two towns in a year, is entered before they're born, marries under age, or
-  reaches another country except by its port. A page has all the entries of its town and year, and no
-  others. The year behind a remark is that of the household's next entry.
+  person. Nobody is in two towns in a year, is entered before they're born, or marries under age. A
+  household may first turn up in any town, but after that it reaches another country only by its port.
+  A page has all the entries of its town and year, and no others. The year behind a remark is that of
+  the household's next entry.
 - Only tested: that a line gives every detail that isn't blotted, that a page lists each entry once and
   by date, and the remarks' wording.
 
@@ -45,10 +70,10 @@ marriage change a surname.
   population, on any page. Two different people are never linked, and two lines about one person are
   never said to contradict each other.
 - Proved: a line's facts are just those that can be read from its given name, spelling, age, trade and
-  companions. No run of clerks spells two surnames alike, or makes a name begin with a half surname
-  that isn't its own. That rests on a list of all possible spellings, which every build checks, so a
-  new name or habit that broke it would stop the build. (Each half does belong to two look-alike
-  surnames, and the judge allows for both.)
+  companions. A spelling tells only which surname it is. No run of clerks spells two surnames alike, or
+  makes a name begin with a half surname that isn't its own. That rests on a list of all possible
+  spellings, which every build checks, so a new name or habit that broke it would stop the build. (Each
+  half does belong to two look-alike surnames, and the judge allows for both.)
 - Proved: every link in a chain is sound, starts from the chain as it then was, and ends on a letter
   or on a page that the player holds. No stranger's record gets in, and nobody wins without a page.
 - Only tested: which kinds of detail count as a contradiction, the number of namesakes in a verdict,
@@ -67,14 +92,15 @@ marriage change a surname.
   lose their chains. That test runs natively, and page tests open won games of Nos. 1, 2 and 200 in
   JavaScript. To check them all there, run `stet test --js site/src/rules/catalog.tests`.
 
-**A save is judged, by playing its moves again.** A move that the rules refuse is dropped.
+**A save is judged, by playing its moves again.** A move that the rules refuse is dropped, and a save
+that can't be read is set aside whole.
 - Proved: a resumed game keeps the rules for chains and requests, and has no page or link that wasn't
   in the save. A game that was played by the rules comes back unchanged.
 - Only tested: writing and reading the JSON, including a save from the first release, and that the page
   resumes each save in its own case. The shelves open on what the saves say, and then check each win in
   turn, since that takes a deal.
-- Not checked: a save that's been edited can hide a wasted page, a refused pin or a hint, and so gain a
-  seal. "Take down the next suitcase" passes over any whose save says that it's won.
+- Not checked: a save that's been edited can hide a wasted page, a refused pin or a hint, or have a
+  suitcase passed over as won (question 5).
 
 **Hints and the ending suit any chain,** even one that skips records or was pinned out of order. A hint
 follows the family's life from the latest record, takes a shortcut if the requests that are left need
