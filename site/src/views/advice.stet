@@ -26,8 +26,11 @@ pub view Help(on.close) {
   var hinted_game: Inquiry? = none
 
   // A hint holds only for the game that paid for it, and another tab may have changed that.
-  live given_hint: Text? =
-    if @hinted_game == desk.game { hints.hint(desk.puzzle, desk.game) } else { none }
+  live given_hint: Text? = if @hinted_game == desk.game {
+    hints.hint(desk.puzzle, desk.game)
+  } else {
+    none
+  }
 
   fn ask() {
     @hinted_game = desk.note_hint()

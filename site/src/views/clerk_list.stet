@@ -11,10 +11,9 @@ data Post { town: Town, place: Text, country: Text, clerk: Text }
 
 Post is fields.Fields
 
-const posts: List<Post> =
-  Town.all.map(town => {
-    Post { town, place: town.title, country: town.country.title, clerk: clerk_of(town).name }
-  })
+const posts: List<Post> = Town.all.map(town => {
+  Post { town, place: town.title, country: town.country.title, clerk: clerk_of(town).name }
+})
 
 var trial = "Weisskauff"
 
