@@ -24,26 +24,29 @@ It's written in Stet, whose pages are experimental. It has been tried only in Ch
     stet prove
     stet release        # writes the site to site/dist
 
+## Other rules and limits
+
+- **Shortcuts are allowed.** Any sound link counts, so a player who guesses the towns and years can win
+  any case from two or three pages. In 43 cases, such as No. 3, a shortcut can lead to a remark that
+  goes by the child's age, which only a skipped record shows.
+- **Any two spellings of one surname agree,** though no clerk changes one back. So in No. 2, a rival
+  who signs Yelshauk is unproven and not refused, when the heir was already Yelshouc. No stranger is
+  accepted because of that.
+- **An edited save may gain a seal,** by hiding a wasted page, a refused pin or a hint. It may also
+  make "Take down the next suitcase" pass over one that wasn't won.
+- **A hint may be lost** if it's taken just as another tab changes the suitcase. It still costs the
+  old suitcase its seal.
+
 ## Questions for the owner
 
 The spec leaves these open. Each says what the page does today, and then what it could do.
 
-1. **Should a chain have to cover all three moves?** Any sound link counts, so a player who guesses
-   the towns and years can win any case from two or three pages. In 43 cases, such as No. 3, a shortcut
-   can also lead to a remark that goes by the child's age, when no pinned record shows it. The chain
-   could be made to include each move.
-2. **Should pinning a newcomer cost a seal?** Choose someone who has no line in the chain yet, such as
+1. **Should pinning a newcomer cost a seal?** Choose someone who has no line in the chain yet, such as
    Olga on No. 1's first page, and she's compared with Bruno. That pin is refused, though her entry is
    the right one. The page could decline to pin two different given names.
-3. **Should the judge know that a spelling never changes back?** It takes any two spellings of a surname
-   to agree. So in No. 2, a rival who signs Yelshauk is unproven and not refused, though the heir was
-   already Yelshouc. It could refuse such a pin. No stranger is accepted either way.
-4. **Should the player be told of a save that can't be read?** One bad value, such as the year 1925,
+2. **Should the player be told of a save that can't be read?** One bad value, such as the year 1925,
    makes all 200 suitcases look unbegun, with no message. The old text is kept in the browser under
    `progress.unread`. The page could say so, or drop just that game.
-5. **Does cheating by an edited save matter?** It can gain a seal, or make "Take down the next suitcase"
-   pass over one that wasn't won. Only a server could stop the first. Stopping the second would take a
-   deal for each suitcase that's passed over, which comes to seconds for a player who has won most.
 
 ## The rules, and how they're kept
 
@@ -99,8 +102,6 @@ that can't be read is set aside whole.
 - Only tested: writing and reading the JSON, including a save from the first release, and that the page
   resumes each save in its own case. The shelves open on what the saves say, and then check each win in
   turn, since that takes a deal.
-- Not checked: a save that's been edited can hide a wasted page, a refused pin or a hint, or have a
-  suitcase passed over as won (question 5).
 
 **Hints and the ending suit any chain,** even one that skips records or was pinned out of order. A hint
 follows the family's life from the latest record, takes a shortcut if the requests that are left need
