@@ -141,6 +141,11 @@ pub fn Inquiry.pin(edit self, link: Link) -> Verdict? {
   // Only a refused pin loses the seal for care, and an unproven one doesn't.
   claim @has_blundered == (old @has_blundered or result is some(:contradicted))
 
+  // Two different given names get no verdict, and so cost no seal.
+  claim if @people.line(link.from)?.given != @people.line(link.to)?.given {
+    result is none and @has_blundered == old @has_blundered
+  }
+
   if not @is_pinned(link.from.record) or not @can_read(link.to.record) { return none }
   if @is_pinned(link.to.record) or @is_solved() { return none }
   verdict = try evidence.judge(@people, link)

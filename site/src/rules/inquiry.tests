@@ -1,3 +1,5 @@
+import ./case
+import ./deal
 import ./household { Stage }
 import ./samples { household_of, sample_cast, sample_family, sample_stops }
 
@@ -38,6 +40,24 @@ test "a namesake's records can't be pinned to the chain, or to each other" {
   expect inquiry.pin(wrong) == some(:contradicted)
   expect inquiry.pin(Link { from: wrong.to, to: from_suitcase(1, :wedding).to }) is none
   expect inquiry.links.is_empty() and inquiry.has_blundered
+}
+
+test "in every case, the family's own record costs no seal, whichever two lines are chosen" {
+  set_time_limit(10m)
+  for number in 1..=deal.case_count {
+    puzzle = deal.deal(number)
+    for done, next in puzzle.true_chain {
+      var game = case.follow(puzzle.people, puzzle.true_chain[..done])
+      if puzzle.people.stop(next.to.record) is some(stop) { _ = game.request(stop.page) }
+      for from in game.mentions() {
+        for to in next.to.record.mentions() {
+          var trial = copy game
+          _ = trial.pin(Link { from, to })
+          expect not trial.has_blundered
+        }
+      }
+    }
+  }
 }
 
 test "the search goes on from the latest record, and not the last one pinned" {
