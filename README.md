@@ -14,6 +14,11 @@ free, but the ending gives a seal each for no wasted request, no refused pin and
 unproven pin loses no seal, since the namesake may be on a page that you haven't seen. A request is
 wasted only if the family isn't on its page, so you may leave a record out of your chain.
 
+Only two lines with the same given name can be pinned. Any other pair can be compared at no cost, and
+the page then says either that the chain has no line for the new name, or to choose two lines with one
+name. Being named as a companion isn't having a line. Letters says to trace the family first, until the
+chain has a line with the claimants' given name.
+
 All of a browser's tabs show the same suitcase. Taking down another clears a half-filled request slip,
 and a hint goes as soon as the game changes.
 
@@ -41,10 +46,7 @@ It's written in Stet, whose pages are experimental. It has been tried only in Ch
 
 The spec leaves these open. Each says what the page does today, and then what it could do.
 
-1. **Should pinning a newcomer cost a seal?** Choose someone who has no line in the chain yet, such as
-   Olga on No. 1's first page, and she's compared with Bruno. That pin is refused, though her entry is
-   the right one. The page could decline to pin two different given names.
-2. **Should the player be told of a save that can't be read?** One bad value, such as the year 1925,
+1. **Should the player be told of a save that can't be read?** One bad value, such as the year 1925,
    makes all 200 suitcases look unbegun, with no message. The old text is kept in the browser under
    `progress.unread`. The page could say so, or drop just that game.
 
@@ -81,6 +83,14 @@ marriage change a surname.
   or on a page that the player holds. No stranger's record gets in, and nobody wins without a page.
 - Only tested: which kinds of detail count as a contradiction, the number of namesakes in a verdict,
   and the sentences that explain it.
+
+**Two different given names are never judged.**
+- Proved: such a pair gets no verdict and costs no seal. Any other pair that's within reach gets the
+  judge's verdict, and no sound link is turned away.
+- Proved: the chain counts as having a line for a name exactly when a pinned record has one.
+- Only tested: that no pair of lines on the family's next record costs a seal, in all 200 cases, and
+  what the comparison and Letters say. The comparison's words are chosen from the chain and the two
+  given names alone, so they can't tell whether the entry is the family's.
 
 **The true chain always fits within the allowance.**
 - Checked on every deal: a case is played through under the ordinary rules, and is dealt again unless

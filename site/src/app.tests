@@ -50,8 +50,7 @@ test "the letters give each claimant's particulars, and the heir's can't be pinn
   ]
   expect tab.texts(css(".signature"))[0] == "Ruben Brannoreets"
   tab.click("Ruben Branoviets")
-  tab.click("Pin them together")
-  expect tab.texts(css(".rubber-stamp")) == ["Refused"]
+  expect tab.is_visible(css("dialog .objection")) and not tab.is_visible("Pin them together")
 }
 
 test "each clerk's habits are listed, and can be tried on a name" {

@@ -102,3 +102,17 @@ test "the letters ask for a pin only once the chain has a line for Ruben" {
   tab.click(pin)
   expect stamp(tab) == ["Unproven"] and tab.has_text(css(".summary"), "also fits 1 namesake.")
 }
+
+test "a pin that comes back leaves the focus in the list that's being gone through" {
+  set_time_limit(120s)
+  tab = open_tab("/")
+  trace_family(tab, to: 1)
+  tab.click("Pages")
+  pick_line(tab, 1)
+  expect tab.is_focused(pin)
+  tab.focus("In your chain")
+  tab.press("down")
+  expect ruling(tab) == choose_again
+  tab.press("up")
+  expect tab.is_visible(pin) and tab.is_focused("In your chain")
+}

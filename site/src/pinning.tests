@@ -70,8 +70,11 @@ test "a line can be compared with any in the chain" {
   tab.click("Close")
   pick_line(tab, 1)
   tab.type("In your chain", "Olga · Belancre, 1884")
+  expect tab.texts(css("dialog h3"))[0] == "Olga Brannowietz"
+  tab.type("In your chain", "Bruno · Suitcase, 1880")
   tab.click("Pin them together")
-  expect tab.texts(css(".differs"))[0] == "Olga isn't Bruno."
+  expect tab.texts(css(".findings li"))[0].ends_with("fits the half surname Brann…")
+  expect stamp(tab) == ["Refused"]
 }
 
 test "a comparison ends if another tab pins its record first" {

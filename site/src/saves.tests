@@ -23,6 +23,11 @@ test "a game that was won in the first release is still won, with the same seals
   expect tab.texts(css(".earned .title")) == ["No request wasted", "No pin refused"]
 }
 
+test "a seal that a saved game has lost stays lost" {
+  tab = open_with(first_release.replace(`"has_blundered": false`, `"has_blundered": true`))
+  expect tab.texts(css(".earned .title")) == ["No request wasted"]
+}
+
 test "a saved link from a stranger's suitcase to the heir's letter wins nothing" {
   set_time_limit(120s)
   tab = open_with(forged_win)

@@ -48,3 +48,10 @@ test "in every case, the tag has the start of the original surname, and about ha
   whole = dealt.family().cast.elder.surname.original()
   expect whole.starts_with(half) and 4 <= half.size <= whole.size - 4
 }
+
+test "in every case, all the claimants have one given name" {
+  set_time_limit(10m)
+  dealt = deal(each(1..=200))
+  names = dealt.letters.filter_map(letter => dealt.people.line(letter.head())?.given)
+  expect names.size == 4 and Set.of(names).size == 1
+}

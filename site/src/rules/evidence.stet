@@ -75,6 +75,18 @@ pub fn judge(people: Population, link: Link) -> Verdict? {
   :inconclusive(namesakes.size)
 }
 
+// So keeping two different given names from the judge turns away no link that would have held.
+pub proof fn sound_links_keep_the_name(people: Population, link: Link) {
+  claim if excludes_every_namesake(people, link) {
+    people.line(link.from)?.given == people.line(link.to)?.given
+  }
+
+  if (people.line(link.from), people.line(link.to)) is (some(a), some(b)) {
+    prove a.facts().has(:given(a.given)) and b.facts().has(:given(b.given))
+    prove a.given == b.given or judge(people, link) is some(:contradicted)
+  }
+}
+
 // However many pages a player reads, they never find another person's line that shows all that an
 // accepted link rests on.
 pub proof fn no_namesake_turns_up(people: Population, link: Link, other: Mention) {

@@ -129,7 +129,26 @@ pub fn Inquiry.can_read(self, record: Record) -> Bool {
   @pages.has(stop.page)
 }
 
-// Returns none unless the link goes from the chain to a new record that the player can read.
+pub fn Inquiry.has_line_for(self, given: Str) -> Bool {
+  claim result == any mention: Mention {
+    @is_pinned(mention.record) and @people.line(mention) is some(line) and line.given == given
+  }
+
+  @people.has_line_for(given, suitcase)
+    or @links.any(link => @people.has_line_for(given, link.to.record))
+}
+
+// Why two lines can't be put to the judge.
+pub type Mismatch = newcomer | other_name
+
+// It's told only the given names, so its answer can't give away whose entry the new line is in.
+pub fn Inquiry.mismatch(self, in_chain: Str, on_new_line: Str) -> Mismatch? {
+  if in_chain == on_new_line { return none }
+  if @has_line_for(on_new_line) { :other_name } else { :newcomer }
+}
+
+// Returns none unless the link goes from the chain to a line with the same given name, in a new
+// record that the player can read.
 pub fn Inquiry.pin(edit self, link: Link) -> Verdict? {
   spec is_in_reach = old (@is_pinned(link.from.record) and @can_read(link.to.record))
   spec is_needed = old (not @is_pinned(link.to.record) and not @is_solved())
@@ -141,13 +160,17 @@ pub fn Inquiry.pin(edit self, link: Link) -> Verdict? {
   // Only a refused pin loses the seal for care, and an unproven one doesn't.
   claim @has_blundered == (old @has_blundered or result is some(:contradicted))
 
-  // Two different given names get no verdict, and so cost no seal.
+  // Two different given names get no verdict, and so cost no seal. Any other pair gets the judge's.
   claim if @people.line(link.from)?.given != @people.line(link.to)?.given {
     result is none and @has_blundered == old @has_blundered
+  } else if is_in_reach and is_needed {
+    result == evidence.judge(@people, link)
   }
 
   if not @is_pinned(link.from.record) or not @can_read(link.to.record) { return none }
   if @is_pinned(link.to.record) or @is_solved() { return none }
+  proof evidence.sound_links_keep_the_name(@people, link)
+  if @people.line(link.from)?.given != @people.line(link.to)?.given { return none }
   verdict = try evidence.judge(@people, link)
   if verdict == :accepted { @links.push(link) }
   if verdict == :contradicted { @has_blundered = true }

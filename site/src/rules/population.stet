@@ -39,6 +39,11 @@ pub fn Population.line(self, mention: Mention) -> Line? {
   records.read_line(home, mention.record.paper, mention.role)
 }
 
+// Being named as a companion isn't having a line.
+pub fn Population.has_line_for(self, given: Str, record: Record) -> Bool {
+  Role.all.any(role => @line(Mention { record, role }) is some(line) and line.given == given)
+}
+
 // Where a record is in the books. A suitcase or a letter isn't in any.
 pub fn Population.stop(self, record: Record) -> Stop? {
   :entry(stage) = record.paper else return none

@@ -50,7 +50,9 @@ dd { margin: 0 }
   outline: none;
 }
 
-.advice { max-width: 26rem; text-align: center; color: var(--faded-ink) }
+.advice, .objection { max-width: 26rem; text-align: center }
+.advice { color: var(--faded-ink) }
+.objection { font-weight: 600 }
 footer { display: flex; justify-content: end; gap: 0.5rem }
 
 @media (max-width: 40rem) {

@@ -14,6 +14,7 @@ pub view Comparison(picked: Mention) {
   var verdict: Verdict? = none
 
   live is_pinned = @verdict is some(:accepted)
+  live objection = objection_to(@link)
 
   fn compare(next: Link) {
     @link = next
@@ -46,6 +47,8 @@ pub view Comparison(picked: Mention) {
     <div id="ruling" tabindex="-1">
       if @verdict is some(verdict) {
         <Ruling link={@link} verdict={verdict}/>
+      } else if @objection is some(text) {
+        <p class="objection" role="status">{text}</p>
       } else {
         <p class="advice">
           "A pin holds only if the details that both records share fit nobody else in the archives."
@@ -80,6 +83,16 @@ fn likely_link(to: Mention) -> Link {
   })
 
   Link { from: likely else desk.game.latest().head(), to }
+}
+
+// Returns none if the two lines may be pinned.
+fn objection_to(link: Link) -> Text? {
+  people = desk.puzzle.people
+  (from, to) = (try people.line(link.from), try people.line(link.to))
+  match try desk.game.mismatch(from.given, to.given) {
+    :newcomer => "Your chain has no line for {to.given} yet. Start from a name that it already has."
+    :other_name => "Choose two lines with the same given name."
+  }
 }
 
 fn caption(mention: Mention) -> Text {

@@ -1,5 +1,6 @@
 // The claimants' letters, which are free to read.
 import ../desk
+import ../rules/inquiry
 import ../rules/population { Record }
 import ./details { AgeOf, Name, TradeOf }
 
@@ -12,10 +13,18 @@ const pleas: List<Text> = [
 ]
 
 pub view Letters() {
+  // All the claimants have the heir's given name.
+  heir = desk.puzzle.people.line(inquiry.heirs_letter.head()) else return
+
   <hgroup>
     <h2>"Four people claim the suitcase"</h2>
     <p>
-      "None of them is lying, but only one is the owner's child. Pin a signature to your chain."
+      "None of them is lying, but only one is the owner's child. "
+      if desk.game.has_line_for(heir.given) {
+        "Pin a signature to your chain."
+      } else {
+        "Trace the family first."
+      }
     </p>
   </hgroup>
   <div class="letters">
