@@ -1,6 +1,6 @@
 import json
 import test_tabs { BrowserTab, css, open_blank_tab, wait }
-import ./playing { allowance, trace_family }
+import ./playing { allowance, request, trace_family }
 import ./rules/case
 import ./rules/deal
 
@@ -63,4 +63,49 @@ test "other suitcases end with their own heirs, and lead on to one that hasn't g
   expect tab.is_visible("Returned to {heir}") and tab.count(css(".earned")) == 3
   tab.click("Take down the next suitcase")
   expect tab.texts(css("#top hgroup p")) == ["Lost Property Office, 1931 · Item No. 3"]
+}
+
+const unread = "Something that was saved in this browser couldn't be read."
+const landing = `{"pages": [{"town": "belancre", "year": 1884}]}`
+const too_late = `{"pages": [{"town": "belancre", "year": 1925}]}`
+
+fn notice(tab: BrowserTab) -> List<Text> { tab.texts(css(".unread")) }
+
+test "a game that can't be read is set aside alone, with a message that goes at the next save" {
+  set_time_limit(120s)
+  save = first_release.replace("}]]}", "}], [2, {too_late}]]}")
+  tab = open_with(save)
+  expect tab.is_visible("Returned to Ruben Branoviets")
+  expect tab.texts(css(".earned .title")) == ["No request wasted", "No pin refused"]
+  expect notice(tab) == ["{unread} The game for No. 2 was set aside."]
+  tab.click("Shelves")
+  expect tab.is_visible("No. 2, not begun")
+  tab.click("No. 3, not begun")
+  request(tab, "Zelnograd", 1886)
+  tab.reload()
+  expect notice(tab).is_empty()
+  expect tab.has_text(css("#top"), "Item No. 3") and allowance(tab) == "9 requests left"
+  tab.click("Shelves")
+  wait(1s)
+  expect tab.is_visible("No. 1, returned") and tab.stored(:local, "progress.unread") == save
+}
+
+test "if the number on the desk can't be read, No. 1 opens with its game" {
+  tab = open_with(`{"number": 999, "games": [[1, ` + landing + "]]}")
+  expect tab.has_text(css("#top"), "Item No. 1") and allowance(tab) == "9 requests left"
+  tab.click("Pages")
+  expect tab.texts(css(".ledger h2")) == ["Belancre, 1884"] and notice(tab) == [unread]
+}
+
+test "a text that can't be read at all opens No. 1 unbegun, with the message" {
+  tab = open_with("not a save")
+  expect tab.has_text(css("#top"), "Item No. 1") and allowance(tab) == "10 requests left"
+  expect notice(tab) == [unread]
+}
+
+test "there's no message for an empty browser, a sound save, or a move that the rules refuse" {
+  tab = open_blank_tab()
+  tab.store(:local, "progress", each(none, some(first_release), some(forged_win)))
+  tab.visit("/")
+  expect tab.is_visible("The Unclaimed Suitcase") and notice(tab).is_empty()
 }
