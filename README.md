@@ -22,6 +22,10 @@ chain has a line with the claimants' given name.
 All of a browser's tabs show the same suitcase. Taking down another clears a half-filled request slip,
 and a hint goes as soon as the game changes.
 
+If something saved can't be read, the page says so until anything is next saved. A bad game is set
+aside alone, and its suitcase is unbegun and is named in the message. A bad number on the desk opens
+No. 1. If the text isn't JSON at all, every suitcase is unbegun.
+
 It's written in Stet, whose pages are experimental. It has been tried only in Chromium.
 
     stet run --watch    # serves the page, and prints its address
@@ -41,14 +45,6 @@ It's written in Stet, whose pages are experimental. It has been tried only in Ch
   make "Take down the next suitcase" pass over one that wasn't won.
 - **A hint may be lost** if it's taken just as another tab changes the suitcase. It still costs the
   old suitcase its seal.
-
-## Questions for the owner
-
-The spec leaves these open. Each says what the page does today, and then what it could do.
-
-1. **Should the player be told of a save that can't be read?** One bad value, such as the year 1925,
-   makes all 200 suitcases look unbegun, with no message. The old text is kept in the browser under
-   `progress.unread`. The page could say so, or drop just that game.
 
 ## The rules, and how they're kept
 
@@ -105,13 +101,21 @@ marriage change a surname.
   lose their chains. That test runs natively, and page tests open won games of Nos. 1, 2 and 200 in
   JavaScript. To check them all there, run `stet test --js site/src/rules/catalog.tests`.
 
-**A save is judged, by playing its moves again.** A move that the rules refuse is dropped, and a save
-that can't be read is set aside whole.
+**A save is judged, by playing its moves again.** A move that the rules refuse is dropped, with no
+message. A seal that the save has lost stays lost.
 - Proved: a resumed game keeps the rules for chains and requests, and has no page or link that wasn't
   in the save. A game that was played by the rules comes back unchanged.
 - Only tested: writing and reading the JSON, including a save from the first release, and that the page
   resumes each save in its own case. The shelves open on what the saves say, and then check each win in
   turn, since that takes a deal.
+
+**A game that can be read is never lost because another can't be.** The old text is copied to
+`progress.unread` (or `progress.unread.2`, and so on) before anything is saved over it. While there's no
+room for the copy, play goes on unsaved. If a text has two good games for one suitcase, the later is kept.
+- Proved: once a damaged text has been split into its games, each suitcase that has a good one keeps
+  one of its own.
+- Only tested: that splitting, the message, the copy, and that the page saves the good games again,
+  even from a tab that hadn't heard of the damage.
 
 **Hints and the ending suit any chain,** even one that skips records or was pinned out of order. A hint
 follows the family's life from the latest record, takes a shortcut if the requests that are left need
@@ -135,5 +139,6 @@ Of Stet's parts, the page uses the look, tabs, dialog, icons, data_table (the le
 and zoomable (the chart). It leaves these:
 - sortable, since the chain's order is the family's own, and isn't the player's to change
 - panes, since the board has to go below the folder on a narrow screen, and needs no resizing
-- toasts, since a verdict has to stay beside its two records for as long as it's being read
+- toasts, since a verdict has to stay beside its two records for as long as it's being read, and the
+  message about a save has to stay until the next one without covering a phone's controls
 - tooltips and menus, since every control shows its label, and the short lists are plain selects

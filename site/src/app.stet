@@ -12,11 +12,13 @@ import ./views/map_room { MapRoom }
 import ./views/masthead { Masthead }
 import ./views/reading_room { ReadingRoom }
 import ./views/suitcase { Suitcase }
+import ./views/unread { Unread }
 
 view Page() {
   <div class="office light">
     <SharedArt/>
     <Masthead/>
+    if desk.salvaged is some(salvaged) { <Unread set_aside={salvaged.set_aside}/> }
     <div class="desk">
       <main><Folder/></main>
       <Board/>

@@ -1,7 +1,7 @@
 // Saves in which good games lie on either side of a bad one.
 import json
-import test_tabs { BrowserTab, css, open_blank_tab }
-import ./playing { allowance }
+import test_tabs { BrowserTab, css, open_tab }
+import ./playing { allowance, open_with, pick_line, pin_line, request }
 import ./rules/atlas { Page }
 import ./rules/save { Save }
 
@@ -48,9 +48,7 @@ test "whatever is wrong with one game, and whenever a tab meets it, the others a
   set_time_limit(120s)
   (fault, number) = each(faults)
   (save, arrival) = (save_with(fault), each(Arrival.all))
-  tab = open_blank_tab()
-  tab.store(:local, "progress", if arrival == :before_opening { save } else { `{"number": 3}` })
-  tab.visit("/")
+  tab = open_with(if arrival == :before_opening { save } else { `{"number": 3}` })
   tab.store(:local, "progress", save, is_heard: arrival == :heard)
   if arrival != :unheard {
     expect tab.has_text(css("#top"), "Item No. 3") and allowance(tab) == "9 requests left"
@@ -63,4 +61,74 @@ test "whatever is wrong with one game, and whenever a tab meets it, the others a
   games = stored_games(tab)
   expect games.size == 2 and games[1] == first and games[3] == Save { ..third, was_helped: true }
   expect tab.stored(:local, "progress.unread") == save and tab.count(css(".unread")) == 0
+}
+
+test "the message outlasts a reload, and goes from both tabs once either has saved" {
+  set_time_limit(120s)
+  save = save_with(`[2, null]`)
+  (tab, other) = (open_with(save), open_tab("/"))
+  tab.reload()
+  expect tab.count(css(".unread")) == 1 and other.count(css(".unread")) == 1
+  expect tab.stored(:local, "progress") == save
+  take_hint(other)
+  expect tab.count(css(".unread")) == 0
+  request(tab, "Gullwick", 1900)
+  games = stored_games(tab)
+  expect games[1] == first and games[3].was_helped and games[3].pages.size == 2
+  expect tab.stored(:local, "progress.unread") == save
+}
+
+test "a pin can be the first thing that's saved, and its verdict stays on show" {
+  set_time_limit(120s)
+  tab = open_with(save_with(`[2, null]`).replace(`"number": 3`, `"number": 0`))
+  tab.click("Pages")
+  pin_line(tab, 5)
+  expect tab.texts(css("dialog .rubber-stamp")) == ["Pinned"]
+  expect stored_games(tab)[1].links.size == 1 and stored_games(tab)[3] == third
+}
+
+test "a comparison ends when a damaged save arrives from elsewhere" {
+  set_time_limit(120s)
+  tab = open_tab("/")
+  request(tab, "Belancre", 1884)
+  pick_line(tab, 5)
+  expect tab.is_visible("Pin them together")
+  tab.store(:local, "progress", each(save_with(`[2, null]`), "not a save"))
+  expect not tab.is_visible("Pin them together") and tab.count(css(".unread")) == 1
+}
+
+test "No. 1 can be taken down, though that leaves just what an empty browser has" {
+  // If No. 1 is on the desk already, there's nothing to save, and so the message stays.
+  (save, is_saved) = each((`{"number": 2, "games": [[2, null]]}`, true), ("not a save", false))
+  tab = open_with(save)
+  tab.click("Shelves")
+  tab.click("No. 1, not begun")
+  expect tab.has_text(css("#top"), "Item No. 1") and tab.is_visible(css(".unread")) == not is_saved
+  expect (tab.stored(:local, "progress") != save) == is_saved
+}
+
+test "while there's no room for a copy, the old text stays, and play goes on" {
+  set_time_limit(120s)
+  save = save_with(`[2, null]`)
+  tab = open_with(save)
+  tab.set_storage_full(true)
+  for year in 1900..1902 { request(tab, "Gullwick", year) }
+  expect allowance(tab) == "7 requests left" and tab.count(css(".unread")) == 1
+  expect tab.stored(:local, "progress") == save
+  tab.set_storage_full(false)
+  request(tab, "Gullwick", 1902)
+  expect stored_games(tab)[1] == first and stored_games(tab)[3].pages.size == 4
+  expect tab.stored(:local, "progress.unread") == save and tab.count(css(".unread")) == 0
+}
+
+test "the message names every lost game in order, and leaves room to play on a phone" {
+  set_time_limit(120s)
+  (numbers, words) = each(
+    ([9, 2, 5], "The games for No. 2, No. 5 and No. 9 were set aside."),
+    (List.filled_by(200, i => i + 1), "No. 198, No. 199 and No. 200 were set aside."),
+  )
+  tab = open_with(`{"games": [` + numbers.map(it => "[{it}, null]").join(", ") + "]}")
+  tab.resize(360, 740)
+  expect tab.texts(css(".unread"))[0].ends_with(words)
+  expect not tab.overflows_horizontally(css("html")) and tab.bounding_box(css("main")).y < 370.0
 }

@@ -7,6 +7,7 @@ import ./rules/deal { CaseNumber }
 import ./rules/evidence { Link, Verdict }
 import ./rules/inquiry { Inquiry }
 import ./rules/population { Mention, Population }
+import ./rules/salvage { Salvage }
 import ./rules/save { Save }
 
 // A case is dealt again from its number, so only the player's own moves are saved.
@@ -37,10 +38,45 @@ pub table Screen | title: Str {
 }
 
 // A comparison may make no sense once another tab has moved, so that ends it.
-live progress = storage.slot("progress", Progress {}, on.outside_change: put_down())
+live slot = storage.slot("progress", Progress {}, on.outside_change: put_down())
 
-pub live number = @progress.value.number
-pub live saves = @progress.value.games
+// The slot refuses a text with any bad value in it, which makes it keep a copy before it saves over
+// that text. So the good games are taken from this second view of the same key, which never writes.
+live text = storage.slot("progress", "", from_text: as_it_is, on.outside_change: heed_bad_text())
+
+pub live salvaged: Salvage? = if @slot.is_unreadable {
+  Salvage.from_text(@text.value)
+} else {
+  none
+}
+
+// After a failed save, the slot has the moves that couldn't be written.
+live stand_in: Progress? = if @salvaged is some(salvaged) and not @slot.has_failed {
+  Progress { number: salvaged.number, games: salvaged.games }
+} else {
+  none
+}
+
+live progress = @stand_in else @slot.value
+
+fn as_it_is(saved: Str) -> Text? { saved }
+
+// The slot reports only the outside changes that it can read.
+fn heed_bad_text() {
+  @slot.read_again()
+  if @stand_in is not none { put_down() }
+}
+
+// Every save goes through here, so that it starts from all that can be read of the newest text.
+fn change<R: Owned>(make_change: pure fn(edit Progress) -> R) -> R {
+  @slot.read_again()
+  @text.read_again()
+  if @stand_in is some(mended) { @slot.set(mended) }
+  @slot.change(make_change)
+}
+
+pub live number = @progress.number
+pub live saves = @progress.games
 pub live puzzle = deal.deal(@number)
 pub live game = Inquiry.resume(@puzzle.people, save_for(@number))
 pub live route = @game.records().filter_map(record => @puzzle.people.stop(record)?.page.town)
@@ -77,7 +113,7 @@ pub fn turn_to(page: Page) { @chosen_page = page }
 
 pub fn request(page: Page) {
   (case_number, people) = (@number, @puzzle.people)
-  is_held = @progress.change(it => it.play(case_number, people, (edit now) => now.request(page)))
+  is_held = change(it => it.play(case_number, people, (edit now) => now.request(page)))
   if not is_held { return }
   turn_to(page)
   go_to(:pages)
@@ -89,7 +125,7 @@ pub fn put_down() { @candidate = none }
 
 pub fn pin(link: Link) -> Verdict? {
   (case_number, people) = (@number, @puzzle.people)
-  @progress.change(it => it.play(case_number, people, (edit now) => now.pin(link)))
+  change(it => it.play(case_number, people, (edit now) => now.pin(link)))
 }
 
 // The screen on which the search goes on.
@@ -105,7 +141,7 @@ pub fn go_on() {
 }
 
 pub fn take_down(case_number: CaseNumber) {
-  @progress.change(it => it.number = case_number)
+  change(it => it.number = case_number)
   go_to(:suitcase)
 }
 
@@ -127,7 +163,7 @@ pub action start_again() {
     accept: "Clear my desk",
     is_destructive: true,
   ) {
-    @progress.change(it => it.games[case_number] = Save {})
+    change(it => it.games[case_number] = Save {})
     go_to(:suitcase)
   }
 }
@@ -135,7 +171,7 @@ pub action start_again() {
 // Returns the game that the hint was noted in.
 pub fn note_hint() -> Inquiry {
   (case_number, people) = (@number, @puzzle.people)
-  @progress.change(it => it.play(case_number, people, (edit now) => {
+  change(it => it.play(case_number, people, (edit now) => {
     now.note_hint()
     now
   }))

@@ -1,5 +1,12 @@
 // Steps that the page tests share. They play suitcase No. 1, which is Bruno Brannowietz's.
-import test_tabs { BrowserTab, css }
+import test_tabs { BrowserTab, css, open_blank_tab }
+
+pub fn open_with(save: Str) -> BrowserTab {
+  tab = open_blank_tab()
+  tab.store(:local, "progress", save)
+  tab.visit("/")
+  tab
+}
 
 pub fn fill_slip(tab: BrowserTab, town: Str, year: Str) {
   tab.click("Map")

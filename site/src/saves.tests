@@ -1,17 +1,10 @@
 import json
 import test_tabs { BrowserTab, css, open_blank_tab, wait }
-import ./playing { allowance, request, trace_family }
+import ./playing { allowance, open_with, request, trace_family }
 import ./rules/case
 import ./rules/deal
 
 with test_tabs
-
-fn open_with(save: Str) -> BrowserTab {
-  tab = open_blank_tab()
-  tab.store(:local, "progress", save)
-  tab.visit("/")
-  tab
-}
 
 const first_release: Str = embed "saves/first_release.json"
 const forged_win: Str = embed "saves/forged_win.json"
