@@ -81,8 +81,8 @@ marriage change a surname.
   and the sentences that explain it.
 
 **Two different given names are never judged.**
-- Proved: such a pair gets no verdict and costs no seal. Any other pair that's within reach gets the
-  judge's verdict, and no sound link is turned away.
+- Proved: such a pair gets no verdict and costs no seal. No sound link is such a pair. Any other pair
+  that leads from an unfinished chain to a new record that the player holds gets the judge's verdict.
 - Proved: the chain counts as having a line for a name exactly when a pinned record has one.
 - Only tested: that no pair of lines on the family's next record costs a seal, in all 200 cases, and
   what the comparison and Letters say. The comparison's words are chosen from the chain and the two
