@@ -9,7 +9,7 @@ that it's theirs. Trace its family through the archives of five invented countri
 3. **Choose a name, and pin it** to your chain. The whole entry comes with it, so if a blot leaves one
    line unproven, try a companion's. The last pin is the heir's letter.
 
-There are 200 numbered suitcases, and the browser keeps your progress on each. Pins and hints are
+There are 260 numbered suitcases, and the browser keeps your progress on each. Pins and hints are
 free, but the ending gives a seal each for no wasted request, no refused pin and no hint. An
 unproven pin loses no seal, since the namesake may be on a page that you haven't seen. A request is
 wasted only if the family isn't on its page, so you may leave a record out of your chain.
@@ -32,6 +32,26 @@ It's written in Stet, whose pages are experimental. It has been tried only in Ch
     stet test           # needs Node 22.15 or later, and Chromium
     stet prove
     stet release        # writes the site to site/dist
+
+## The back room
+
+Nos. 201 to 260 are harder. They're open from the start, on the shelves, and are saved, judged and set
+aside like the others. The ending of Nos. 1 to 200 offers "Try the back room", which takes down the
+lowest number there that hasn't been returned. "Take down the next suitcase" stays in its own room.
+
+- **Three lives,** with twenty families each, mixed along the shelves. Each has three moves and seven
+  records, and strangers live all three.
+  - The late wedding, as in No. 201: the owner marries in the second country, and nobody dies.
+  - The sibling's line, as in No. 202: the sibling marries, and the owner dies unmarried in the first
+    country. The heir is the sibling's child, and inherits the sibling's spelling.
+  - The early wedding, as in No. 203, which is the life of all the first 200.
+- **Two of the family's remarks are vague,** and give two years running, such as "2 or 3 years later".
+  One is true, and it's the earlier about half the time. The other year's page has a namesake of whoever
+  heads the family's next entry, whose age or trade is at odds with the earlier records. Neither page
+  counts as wasted, so nine requests are enough for all three seals. A hint names the true page. About
+  a third of the strangers' remarks are vague too.
+- **No letter stands out.** On each of surname (however it's spelled), age, trade and spouse's name,
+  the four letters all agree or split two and two. No two agree on all four.
 
 ## Other rules and limits
 
