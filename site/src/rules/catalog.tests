@@ -7,6 +7,9 @@ import ./case { Case }
 import ./deal { CaseNumber }
 import ./household { Household, Role }
 import ./inquiry
+import ./labels
+import ./leads
+import ./story
 
 const catalog: Str = embed "catalog.txt"
 
@@ -48,4 +51,20 @@ test "every number deals the case that it always has, down to the last stranger"
 test "the catalog has every suitcase, and no two have the same owner, landing and heir" {
   families = Set.of(catalog.lines().map(line => line.split('|').list()[1..4].join("|")))
   expect catalog.lines().size == deal.case_count and families.size == deal.case_count
+}
+
+// The catalog has who was where, and this has what's written about them.
+fn all_written(puzzle: Case) -> Text {
+  family = puzzle.family()
+  var lines = labels.labels_of(family).map(label => label.text())
+  lines += story.chapters(family).map(it => "{it.event} {it.spelling} {it.respelled_by else ""}")
+  for home in puzzle.people.households { lines += home.stops.map(stop => leads.remark(home, stop)) }
+  lines.join("\n")
+}
+
+test "the first 200 keep their labels, their stories and every remark" {
+  set_time_limit(10m)
+  var sum: u32 = 0
+  for number in 1..=200 { sum = crc.crc32(sum, all_written(deal.deal(number))) }
+  expect sum.hex(8) == "9fdf522f"
 }
