@@ -1,6 +1,6 @@
 // One suitcase's puzzle, which can exist only if it can be won.
 import ./evidence { Link }
-import ./household { Household, Stage }
+import ./household { Household, stages_of }
 import ./inquiry { Inquiry }
 import ./population { Population, Record }
 import ./records { Paper }
@@ -18,7 +18,7 @@ pub type Case {
 // Returns none if the family can't be traced through this population.
 pub fn Case.checked(take people: Population, letters: [Record]) -> Case? {
   if not letters.has(inquiry.heirs_letter) { return none }
-  trail = family_records()
+  trail = family_records(try people.households.get(inquiry.family))
   var true_chain = List<Link>()
   for i in 1..trail.size {
     true_chain.push(try find_link(people, trail[i - 1], trail[i]))
@@ -28,8 +28,9 @@ pub fn Case.checked(take people: Population, letters: [Record]) -> Case? {
   Case { people, letters, true_chain }
 }
 
-fn family_records() -> List<Record> {
-  papers = [Paper.suitcase] + Stage.all.map(stage => Paper.entry(stage)) + [Paper.letter]
+fn family_records(family: Household) -> List<Record> {
+  entries = stages_of(family.life).map(stage => Paper.entry(stage))
+  papers = [Paper.suitcase] + entries + [Paper.letter]
   papers.map(paper => Record { household: inquiry.family, paper })
 }
 
@@ -58,7 +59,7 @@ pub fn Case.family(self) -> read Household { @people.households[inquiry.family] 
 
 // A link for any two of the family's records that can be pinned together, shortcuts included.
 pub fn Case.sound_links(self) -> List<Link> {
-  trail = family_records()
+  trail = family_records(@family())
   trail.flat_map(from => {
     trail.filter(to => to != from).filter_map(to => find_link(@people, from, to))
   })

@@ -3,7 +3,7 @@ import random { Rng }
 import ./atlas { Country, Page, Year }
 import ./case { Case }
 import ./crowd
-import ./household { Household }
+import ./household { Household, Life }
 import ./lives
 import ./namesakes { Difference }
 import ./population { Population, Record }
@@ -24,7 +24,7 @@ pub fn deal(number: CaseNumber) -> Case {
 }
 
 fn attempt(edit rng: Rng) -> Case? {
-  family = try invent_family(edit rng)
+  family = try invent_family(edit rng, :early_wedding)
   rivals = try rival_claimants(edit rng, family)
   var households: List<Household> = [family] + rivals
   var letters =
@@ -37,20 +37,21 @@ fn attempt(edit rng: Rng) -> Case? {
     }
   }
 
-  crowd.fill_pages(edit rng, edit households)
+  crowd.fill_pages(edit rng, edit households, [family.life])
   Case.checked(Population(households), letters)
 }
 
 // Returns none if the family would make a dull case, with too few spellings or no blot.
-fn invent_family(edit rng: Rng) -> Household? {
+fn invent_family(edit rng: Rng, life: Life) -> Household? {
   port = lives.pick(edit rng, Country.all).town(:passengers)
 
   // The longest life takes 38 years, so one that starts by then ends within the archives.
   landing = Page { town: port, year: rng.between(1881, 1886) }
-  course = lives.course_through(edit rng, :first_crossing, landing)
+  course = lives.course_through(edit rng, life, :first_crossing, landing)
   lineage = lives.any_lineage(edit rng)
   cast = lives.cast_for(edit rng, course, lineage)
-  family = try Household.checked(course.countries[0], cast, lives.stops_along(edit rng, course))
+  family =
+    try Household.checked(course.countries[0], life, cast, lives.stops_along(edit rng, course))
   spellings = Set.of(family.stops.map(stop => family.spelling(stop.stage.head(), stop.page.year)))
   if spellings.size < fewest_spellings or family.stops.all(stop => stop.blot is none) {
     return none

@@ -2,7 +2,6 @@ import json
 import ./atlas { Page, Town, Year }
 import ./deal
 import ./evidence { Link }
-import ./household { Stage }
 import ./population { Mention, Record }
 import ./routes { accepted_links, every_chain, waste_requests }
 import ./save { Save }
@@ -118,7 +117,8 @@ test "in every case, a player who is short of requests wins by hints if anyone c
   }
 }
 
-type Move = fetch(Stage) | pin(u8)
+type Place = Int where 0 <= it < 7
+type Move = fetch(Place) | pin(u8)
 type Requests = Int where 0 <= it <= 10
 
 test "hints are right after any moves, and the game comes back from its save" (
@@ -132,7 +132,7 @@ test "hints are right after any moves, and the game comes back from its save" (
   var game = Inquiry(puzzle.people)
   for move in moves {
     match move {
-      :fetch(stage) => _ = game.request((try puzzle.family().stop_at(stage)).page)
+      :fetch(place) => _ = game.request(puzzle.family().stops[place].page)
       :pin(choice) => {
         open = links.filter(it => game.is_pinned(it.from.record) and game.can_read(it.to.record))
         if not open.is_empty() { _ = game.pin(open[choice % open.size]) }

@@ -9,7 +9,7 @@ import ./readings
 pub const working_age = 15
 pub const marrying_age = 18
 
-// The elder leaves home with a sibling, and marries. Their child marries the in-law.
+// The elder leaves home with a sibling, and one of them marries. Their child marries the in-law.
 pub type Role = elder | sibling | spouse | child | in_law
 
 pub Role is Json
@@ -28,27 +28,75 @@ pub fn Cast.get(self, role: Role) -> edit Person {
   }
 }
 
-// The stages of a household's life, in order. `move` counts the sea crossings so far.
-pub table Stage   | book: Book  | move: Int {
-  first_crossing  | :passengers | 1
-  first_lodging   | :boarders   | 1
-  wedding         | :marriages  | 1
-  second_crossing | :passengers | 2
-  second_lodging  | :boarders   | 2
-  third_crossing  | :passengers | 3
-  childs_wedding  | :marriages  | 3
+// The stages that a household's life can have. `move` counts the sea crossings so far, and `place`
+// counts the stages before it. Saves go by these names.
+pub table Stage            | book: Book  | move: Int | place: Int {
+  first_crossing           | :passengers | 1         | 0
+  first_lodging            | :boarders   | 1         | 1
+  wedding                  | :marriages  | 1         | 2
+  second_crossing          | :passengers | 2         | 3
+  second_lodging           | :boarders   | 2         | 4
+  third_crossing           | :passengers | 3         | 5
+  childs_wedding           | :marriages  | 3         | 6
+  late_second_crossing     | :passengers | 2         | 2
+  late_wedding             | :marriages  | 2         | 3
+  late_third_crossing      | :passengers | 3         | 5
+  siblings_wedding         | :marriages  | 1         | 1
+  siblings_first_lodging   | :boarders   | 1         | 2
+  siblings_second_crossing | :passengers | 2         | 3
+  siblings_second_lodging  | :boarders   | 2         | 4
+  siblings_third_crossing  | :passengers | 3         | 5
 }
 
 pub Stage is Json
 
+// In every life, the child is born after the stage before this place, and is first entered here.
+pub const childs_first_place = 4
+
+// The ways that a household's life can go. The `parent` marries the spouse, and has the child.
+pub table Life  | parent: Role {
+  early_wedding | :elder
+  late_wedding  | :elder
+  siblings_line | :sibling
+}
+
+pub table stages_of(life: Life) -> List<Stage> {
+  :early_wedding => [
+    :first_crossing, :first_lodging, :wedding, :second_crossing, :second_lodging, :third_crossing,
+    :childs_wedding,
+  ]
+  :late_wedding  => [
+    :first_crossing, :first_lodging, :late_second_crossing, :late_wedding, :second_lodging,
+    :late_third_crossing, :childs_wedding,
+  ]
+  :siblings_line => [
+    :first_crossing, :siblings_wedding, :siblings_first_lodging, :siblings_second_crossing,
+    :siblings_second_lodging, :siblings_third_crossing, :childs_wedding,
+  ]
+}
+
+// Each life has seven records, in the order of their places, and three moves.
+claim every life: Life {
+  stages = stages_of(life)
+  stages.size == 7
+    and every i, stage in stages {
+      stage.place == i and stage.move == stages[..i + 1].count(it => it.book == :passengers)
+    }
+    and stages[6].move == 3
+}
+
 // Who is written down at a stage. At a wedding, the first two marry and the third is the witness.
 pub table party_at(stage: Stage) -> List<Role> {
-  :first_crossing or :first_lodging => [:elder, :sibling]
-  :wedding                          => [:elder, :spouse, :sibling]
-  :second_crossing                  => [:elder, :spouse]
-  :second_lodging                   => [:elder, :spouse, :child]
-  :third_crossing                   => [:child, :spouse]
-  :childs_wedding                   => [:child, :in_law, :spouse]
+  :first_crossing or :first_lodging                    => [:elder, :sibling]
+  :late_second_crossing                                => [:elder, :sibling]
+  :wedding or :late_wedding                            => [:elder, :spouse, :sibling]
+  :second_crossing                                     => [:elder, :spouse]
+  :second_lodging or :late_third_crossing              => [:elder, :spouse, :child]
+  :third_crossing                                      => [:child, :spouse]
+  :childs_wedding                                      => [:child, :in_law, :spouse]
+  :siblings_wedding or :siblings_first_lodging         => [:sibling, :spouse, :elder]
+  :siblings_second_crossing                            => [:sibling, :spouse]
+  :siblings_second_lodging or :siblings_third_crossing => [:sibling, :spouse, :child]
 }
 
 // The first of a party, who carries the family's surname.
@@ -65,21 +113,23 @@ pub data Stop { stage: Stage, page: Page, day: DayOfYear = 0, blot: Blot? = none
 // A household's records may begin and end at any stage, but they never contradict each other.
 pub type Household {
   pub readonly homeland: Country,
+  pub readonly life: Life,
   pub readonly cast: Cast,
   pub readonly stops: List<Stop>,
 }
   claim @stops.size > 0
   // Time runs forward, so nobody is in two towns in one year.
   claim every i in 1..@stops.size { @stops[i - 1].page.year < @stops[i].page.year }
-  // No stage is skipped or repeated, so a stage names one entry.
-  claim every i, stop in @stops { Int(stop.stage) == Int(@stops[0].stage) + i }
+  // No stage of its life is skipped or repeated, so a stage names one entry.
+  claim every stop in @stops { stages_of(@life).has(stop.stage) }
+  claim every i, stop in @stops { stop.stage.place == @stops[0].stage.place + i }
   claim every stop in @stops { stop.page.town.book == stop.stage.book }
   // Nobody reaches another country without landing at its port.
   claim every i in 1..@stops.size {
     town = @stops[i].page.town
     town.country == @stops[i - 1].page.town.country or town.book == :passengers
   }
-  claim @cast.child.surname == @cast.elder.surname
+  claim @cast.child.surname == @cast.get(@life.parent).surname
   // Nobody is written down before they're born.
   claim every stop in @stops {
     every role in party_at(stop.stage) { @cast.get(role).born <= stop.page.year }
@@ -94,19 +144,20 @@ pub type Household {
   }
 
 // Returns none if these people couldn't have lived these lives.
-pub fn Household.checked(homeland: Country, cast: Cast, stops: [Stop]) -> Household? {
+pub fn Household.checked(homeland: Country, life: Life, cast: Cast, stops: [Stop]) -> Household? {
   if stops.is_empty() or not stops.all(stop => could_attend(cast, stop)) { return none }
-  if cast.child.surname != cast.elder.surname { return none }
+  if not stops.all(stop => stages_of(life).has(stop.stage)) { return none }
+  if cast.child.surname != cast.get(life.parent).surname { return none }
   for i in 1..stops.size {
     if not could_follow(stops[i - 1], stops[i]) { return none }
   }
 
-  Household { homeland, cast, stops }
+  Household { homeland, life, cast, stops }
 }
 
 fn could_follow(earlier: Stop, later: Stop) -> Bool {
   has_sailed = later.page.town.country != earlier.page.town.country
-  Int(later.stage) == Int(earlier.stage) + 1
+  later.stage.place == earlier.stage.place + 1
     and earlier.page.year < later.page.year
     and has_sailed == (later.page.town.book == :passengers)
 }
@@ -115,16 +166,17 @@ fn could_attend(cast: Cast, stop: Stop) -> Bool {
   year = stop.page.year
 
   // A child who had been born would have been listed with the parents.
-  if Int(stop.stage) < Int(Stage.second_lodging) and cast.child.born <= year { return false }
+  if stop.stage.place < childs_first_place and cast.child.born <= year { return false }
   stop.page.town.book == stop.stage.book
     and party_at(stop.stage).all(role => cast.get(role).born <= year - least_age(role, stop.stage))
 }
 
 table least_age(role: Role, stage: Stage) -> Int {
-  :sibling | _                           => working_age
-  _        | :wedding or :childs_wedding => marrying_age
-  :child   | _                           => 0
-  _        | _                           => working_age
+  _        | :siblings_wedding => marrying_age
+  :sibling | _                 => working_age
+  _        | :wedding or :late_wedding or :childs_wedding => marrying_age
+  :child   | _                 => 0
+  _        | _                 => working_age
 }
 
 pub fn Household.stop_at(self, stage: Stage) -> Stop? {
@@ -151,18 +203,23 @@ pub fn Household.keeps_company(self, role: Role, given: Str) -> Bool {
 }
 
 // The brief's rule. A surname starts as the original, and changes only when its bearer is entered
-// in a book, by the habits that are listed for that town's clerk. A child starts with the elder's.
-pub spec fn on_papers(cast: Cast, stops: [Stop], role: Role, year: Int) -> [u8] {
+// in a book, by the habits that are listed for that town's clerk. A child starts with the parent's.
+pub spec fn on_papers(life: Life, cast: Cast, stops: [Stop], role: Role, year: Int) -> [u8] {
   stop = stops.last() else return cast.get(role).surname.original().bytes
-  bearer: Role = if role == :child and stop.page.year < cast.child.born { :elder } else { role }
-  before = on_papers(cast, stops[..stops.size - 1], bearer, year)
+  bearer: Role = if role == :child and stop.page.year < cast.child.born {
+    life.parent
+  } else {
+    role
+  }
+
+  before = on_papers(life, cast, stops[..stops.size - 1], bearer, year)
   if stop.page.year > year or not party_at(stop.stage).has(bearer) { return before }
   clerks.after_habits(before, clerks.clerk_of(stop.page.town).habits)
 }
 
 // A person's surname as their papers had it by the end of this year.
 pub fn Household.spelling(self, role: Role, year: Int) -> Text {
-  claim result.bytes == names.with_capital(on_papers(@cast, @stops, role, year))
+  claim result.bytes == names.with_capital(on_papers(@life, @cast, @stops, role, year))
   claim readings.reads_as(result, @cast.get(role).surname)
 
   proof follows_papers(self, role, year, @stops.size)
@@ -172,7 +229,7 @@ pub fn Household.spelling(self, role: Role, year: Int) -> Text {
   names.capitalized(clerks.copied_through(@cast.get(role).surname.original(), towns))
 }
 
-// A child inherits the elder's surname with all that clerks have done to it so far.
+// A child inherits the parent's surname with all that clerks have done to it so far.
 fn Household.copies_name(self, stop: Stop, role: Role) -> Bool {
   party_at(stop.stage).has(role) or (role == :child and stop.page.year < @cast.child.born)
 }
@@ -182,7 +239,7 @@ proof fn follows_papers(home: Household, role: Role, year: Int, count: Size) {
 
   spec copies =
     home.stops[..count].filter(stop => stop.page.year <= year and home.copies_name(stop, role))
-  claim on_papers(home.cast, home.stops[..count], role, year) == clerks.after_clerks(
+  claim on_papers(home.life, home.cast, home.stops[..count], role, year) == clerks.after_clerks(
     home.cast.get(role).surname.original(),
     copies.map(stop => stop.page.town),
   )
@@ -194,9 +251,9 @@ proof fn follows_papers(home: Household, role: Role, year: Int, count: Size) {
     prove home.stops[..count] == earlier + [last]
     if last.page.year < home.cast.child.born {
       prove not party_at(last.stage).has(:child)
-      prove party_at(last.stage).has(:elder)
-      prove on_papers(home.cast, earlier, :child, year)
-        == on_papers(home.cast, earlier, :elder, year)
+      prove party_at(last.stage).has(home.life.parent)
+      prove on_papers(home.life, home.cast, earlier, :child, year)
+        == on_papers(home.life, home.cast, earlier, home.life.parent, year)
     }
   }
 }

@@ -1,4 +1,4 @@
-import ./samples { sample_cast, sample_family, sample_stops }
+import ./samples { late_family, sample_cast, sample_family, sample_stops, siblings_family }
 
 test "a surname drifts from clerk to clerk" {
   family = sample_family()
@@ -10,6 +10,13 @@ test "a surname drifts from clerk to clerk" {
 test "a child inherits the drifted surname, and a sibling who stays behind keeps theirs" {
   expect sample_family().spelling(:child, 1893) == "Veyscouph"
   expect sample_family().spelling(:sibling, 1893) == "Veyscauff"
+}
+
+test "in the sibling's line, the child inherits the sibling's spelling and not the owner's" {
+  family = siblings_family()
+  expect family.spelling(:elder, 1893) == "Veyscauff"
+  expect family.spelling(:sibling, 1890) == "Veyscouff"
+  expect family.spelling(:child, 1893) == "Veyscouph"
 }
 
 test "a spouse's surname is touched only by the clerks who met them" {
@@ -45,6 +52,21 @@ test "an impossible life is refused" {
       :foundling => cast.child.surname = cast.spouse.surname
     }
 
-    expect Household.checked(:estravia, cast, stops) is none
+    expect Household.checked(:estravia, :early_wedding, cast, stops) is none
+  }
+}
+
+test "a household can't have another life's stages" {
+  (home, life) = (each(sample_family(), late_family(), siblings_family()), each(Life.all))
+  expect (Household.checked(:estravia, life, home.cast, home.stops) is none) == (life != home.life)
+}
+
+test "in the other two lives too, nobody marries under age" {
+  (home, role) = each((late_family(), Role.elder), (siblings_family(), Role.sibling))
+  wedding = try home.stops.first_where(stop => stop.stage.book == :marriages)
+  var cast = home.cast
+  for (age, is_allowed) in [(17, false), (18, true)] {
+    cast.get(role).born = wedding.page.year - age
+    expect (Household.checked(:estravia, home.life, cast, [wedding]) is not none) == is_allowed
   }
 }

@@ -1,6 +1,6 @@
 // The suitcase's three torn labels. Each gives away the country of one move.
-import ./atlas { Country, Page }
-import ./household { Household, Stage }
+import ./atlas { Book, Country, Page }
+import ./household { Household }
 
 pub type Label =
   | steamer(port_ending: Text, year: Int)
@@ -9,16 +9,17 @@ pub type Label =
 
 // The labels from the oldest to the newest.
 pub fn labels_of(family: Household) -> List<Label> {
-  landing = page_at(family, :first_crossing)
+  landing = page_at(family, 1, :passengers)
   [
     :steamer(last_letters(landing.town.title, 4), landing.year),
-    :lodging(last_letters(page_at(family, :second_lodging).town.house, 5)),
-    :customs(page_at(family, :third_crossing).town.country),
+    :lodging(last_letters(page_at(family, 2, :boarders).town.house, 5)),
+    :customs(page_at(family, 3, :passengers).town.country),
   ]
 }
 
-fn page_at(family: Household, stage: Stage) -> Page {
-  (family.stop_at(stage) else panic("the suitcase's family lives through every stage")).page
+fn page_at(family: Household, move: Int, book: Book) -> Page {
+  found = family.stops.first_where(stop => stop.stage.move == move and stop.stage.book == book)
+  (found else panic("the suitcase's family lives through every stage")).page
 }
 
 fn last_letters(name: Str, count: Size) -> Text { name[name.size - count..].upper_ascii() }

@@ -60,10 +60,14 @@ pub fn remark(home: Household, stop: Stop) -> Text {
   head = home.cast.get(lead.stage.head()).given
   when = lead.when.text(head)
   match lead.stage {
-    :first_lodging | :second_lodging => "Went inland to lodge {when}."
-    :wedding => "Left for {head}'s wedding {when}."
+    :first_lodging | :second_lodging | :siblings_first_lodging | :siblings_second_lodging =>
+      "Went {if stop.stage.book == :passengers { "inland" } else { "on" }} to lodge {when}."
+    :wedding | :late_wedding | :siblings_wedding => "Left for {head}'s wedding {when}."
     :first_crossing | :second_crossing => "The couple sailed abroad {when}."
-    :third_crossing => "{home.cast.elder.given} died here. The others sailed abroad {when}."
+    :late_second_crossing => "The two sailed abroad {when}."
+    :late_third_crossing | :siblings_third_crossing => "The family sailed abroad {when}."
+    :third_crossing | :siblings_second_crossing =>
+      "{home.cast.elder.given} died here. The others sailed abroad {when}."
     :childs_wedding => "Papers sent on for the child's wedding {when}."
   }
 }

@@ -1,4 +1,4 @@
-import ./samples { household_of, sample_cast, sample_stops }
+import ./samples { household_of, late_family, sample_cast, sample_stops, siblings_family }
 
 fn remarks_on(day: household.DayOfYear) -> List<Text> {
   home = household_of(sample_cast(), sample_stops().map(stop => Stop { ..stop, day }))
@@ -26,4 +26,30 @@ test "a remark can go by the almanac" {
   expect remarks_on(3)[1] == "Left for Anton's wedding 1 year after the Comet."
   expect remarks_on(3)[2] == "The couple sailed abroad 1 year before the Herring Glut."
   expect When.near(:whale, 0).text("Vera") == "in the year of the White Whale"
+}
+
+test "the remarks on a late wedding tell of no death" {
+  home = late_family()
+  expect home.stops.map(stop => remark(home, stop)) == [
+    "Went inland to lodge 1 year later.",
+    "The two sailed abroad 3 years later.",
+    "Left for Anton's wedding 2 years later.",
+    "Went on to lodge 3 years later.",
+    "The family sailed abroad 8 years later.",
+    "Papers sent on for the child's wedding 13 years later.",
+    "Settled in this country.",
+  ]
+}
+
+test "the remarks on the sibling's line tell of her wedding, and then of the owner's death" {
+  home = siblings_family()
+  expect home.stops.map(stop => remark(home, stop)) == [
+    "Left for Ilse's wedding 2 years later.",
+    "Went on to lodge 2 years later.",
+    "Anton died here. The others sailed abroad 2 years later.",
+    "Went inland to lodge 3 years later.",
+    "The family sailed abroad 8 years later.",
+    "Papers sent on for the child's wedding 13 years later.",
+    "Settled in this country.",
+  ]
 }

@@ -1,7 +1,7 @@
 // Makes unrelated households that are easy to mistake for the family.
 import random { Rng }
 import ./atlas { Page }
-import ./household { Cast, Household, Person, Role, Stage, Stop }
+import ./household { Cast, Household, Person, Role, Stage, Stop, party_at }
 import ./lives { Course, Lineage }
 import ./names { Trade }
 import ./records { Paper }
@@ -9,12 +9,14 @@ import ./records { Paper }
 // The one thing by which the head of such a household gives it away.
 pub type Difference = age | trade | company | surname
 
-// A difference is fair only if the player can know better by then. The suitcase has just half of
-// the surname, and the child's trade is first written down at their wedding.
-pub table fair_differences(stage: Stage) -> List<Difference> {
-  :first_crossing or :first_lodging or :wedding => [:age, :trade, :company]
-  :second_crossing or :second_lodging           => [:age, :trade, :company, :surname]
-  :third_crossing or :childs_wedding            => [:age, :company, :surname]
+// A difference is fair only if the player can know better by then. The child's trade is first
+// written down at their wedding, and the suitcase, which names the elder and the sibling, has just
+// half of the surname.
+pub fn fair_differences(stage: Stage) -> List<Difference> {
+  if stage.head() == :child { return [:age, :company, :surname] }
+  party = party_at(stage)
+  is_like_the_tag = party.has(:elder) and party.has(:sibling)
+  if is_like_the_tag { [:age, :trade, :company] } else { [:age, :trade, :company, :surname] }
 }
 
 // A household whose paper resembles the family's. It's on this page at that stage, and shares no
@@ -28,7 +30,7 @@ pub fn lookalike(
 ) -> Household? {
   stage = paper.stage()
   for _ in 0..100 {
-    course = lives.course_through(edit rng, stage, page)
+    course = lives.course_through(edit rng, family.life, stage, page)
     cast = lookalike_cast(edit rng, family.cast, course, paper, difference)
     var stops = lives.stops_along(edit rng, course)
     if stops.any(stop => stop.page != page and family.is_on(stop.page)) { continue }
@@ -36,7 +38,9 @@ pub fn lookalike(
       if stop.stage == stage and hides(stop, difference) { stop.blot = none }
     }
 
-    if Household.checked(course.countries[0], cast, stops) is some(home) { return home }
+    if Household.checked(course.countries[0], course.life, cast, stops) is some(home) {
+      return home
+    }
   }
 
   none

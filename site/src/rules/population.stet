@@ -71,7 +71,7 @@ pub fn Population.entries_on(self, page: Page) -> List<Record> {
       invariant every record: Record {
         is_done = record.household < index
           or (record.household == index
-            and Int(record.paper.stage()) < Int(home.stops[0].stage) + at)
+            and record.paper.stage().place < home.stops[0].stage.place + at)
         found.any(it => it.1 == record) == (is_done and @is_on(record, page))
       }
 

@@ -23,8 +23,8 @@ pub fn Paper.stage(self) -> Stage {
 pub fn Paper.order(self) -> Int {
   match self {
     :suitcase => 0
-    :entry(stage) => Int(stage) + 1
-    :letter => Stage.all.size + 1
+    :entry(stage) => stage.place + 1
+    :letter => Stage.childs_wedding.place + 2
   }
 }
 
@@ -122,7 +122,7 @@ pub fn read_line(home: Household, paper: Paper, role: Role) -> Line? {
         if line.is_torn {
           home.cast.get(role).surname.stem.name.bytes
         } else {
-          household.on_papers(home.cast, home.stops, role, line.year)
+          household.on_papers(home.life, home.cast, home.stops, role, line.year)
         }
       )
   }

@@ -19,16 +19,22 @@ pub fn chapters(family: Household) -> List<Chapter> {
 
 fn event_at(family: Household, stop: Stop) -> Text {
   (cast, town) = (family.cast, stop.page.town)
-  (elder, spouse, child) = (cast.elder.given, cast.spouse.given, cast.child.given)
+  (elder, sibling) = (cast.elder.given, cast.sibling.given)
+  (spouse, child) = (cast.spouse.given, cast.child.given)
   match stop.stage {
-    :first_crossing =>
-      "{elder} and {cast.sibling.given} leave {family.homeland.title} for {town.title}."
+    :first_crossing => "{elder} and {sibling} leave {family.homeland.title} for {town.title}."
     :first_lodging => "They take rooms at {town.house}."
-    :wedding => "{elder} marries {spouse} in {town.title}."
-    :second_crossing => "The couple sail to {town.title}. {cast.sibling.given} stays."
-    :second_lodging => "They bring little {child} to {town.title}."
+    :wedding | :late_wedding => "{elder} marries {spouse} in {town.title}."
+    :second_crossing => "The couple sail to {town.title}. {sibling} stays."
+    :second_lodging | :siblings_second_lodging => "They bring little {child} to {town.title}."
     :third_crossing => "After {elder}'s death, {spouse} takes {child} to {town.title}."
     :childs_wedding => "{child} marries {cast.in_law.given} in {town.title}."
+    :late_second_crossing => "They sail on together to {town.title}."
+    :late_third_crossing => "The three sail to {town.title}. {sibling} stays."
+    :siblings_wedding => "{sibling} marries {spouse} in {town.title}, with {elder} as witness."
+    :siblings_first_lodging => "All three take rooms at {town.house}."
+    :siblings_second_crossing => "After {elder}'s death, the couple sail to {town.title}."
+    :siblings_third_crossing => "The three sail to {town.title}."
   }
 }
 

@@ -1,6 +1,7 @@
 import ./atlas { Page }
 import ./deal
 import ./routes { accepted_links, every_chain, waste_requests }
+import ./samples { late_family, siblings_family }
 
 test "a single wasted request loses the seal for thrift" {
   wastes_one = each(false, true)
@@ -52,4 +53,25 @@ test "every case's story agrees with its records, and ends in the heir's signatu
   }
 
   expect puzzle.people.line(inquiry.heirs_letter.head())?.spelling == spelling
+}
+
+test "the story follows the family's own life" {
+  expect chapters(late_family()).map(chapter => chapter.event) == [
+    "Anton and Ilse leave Estravia for Skarhaven.",
+    "They take rooms at The Grey Heron.",
+    "They sail on together to Belancre.",
+    "Anton marries Rosa in Montaubry.",
+    "They bring little Vera to Fontaube.",
+    "The three sail to Gullwick. Ilse stays.",
+    "Vera marries Hugo in Abbotsmere.",
+  ]
+  expect chapters(siblings_family()).map(chapter => chapter.event) == [
+    "Anton and Ilse leave Estravia for Skarhaven.",
+    "Ilse marries Otto in Kirkallow, with Anton as witness.",
+    "All three take rooms at The Grey Heron.",
+    "After Anton's death, the couple sail to Belancre.",
+    "They bring little Vera to Fontaube.",
+    "The three sail to Gullwick.",
+    "Vera marries Hugo in Abbotsmere.",
+  ]
 }

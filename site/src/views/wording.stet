@@ -1,5 +1,5 @@
 // Small pieces of wording that several views share.
-import ../rules/household { Cast, DayOfYear, Role, Stage }
+import ../rules/household { Cast, DayOfYear, Role, Stage, party_at }
 import ../rules/names { Sex }
 import ../rules/records { Paper }
 
@@ -30,20 +30,20 @@ expect [0, 30, 31, 59, 364].map(day => date(day)) == ["1 Jan", "31 Jan", "1 Feb"
 
 // What a clerk calls someone in an entry.
 pub fn standing(cast: Cast, stage: Stage, role: Role) -> Text {
-  term_for(stage, role, cast.get(role).sex)
+  sex = cast.get(role).sex
+  if stage.book != :marriages { return term_for(stage.head(), role, sex) }
+  if role == party_at(stage)[2] { "witness" } else if sex == :female { "bride" } else { "groom" }
 }
 
-table term_for(stage: Stage, role: Role, sex: Sex) -> Str {
-  :wedding                    | :sibling | _       => "witness"
-  :childs_wedding             | :spouse  | _       => "witness"
-  :wedding or :childs_wedding | _        | :female => "bride"
-  :wedding or :childs_wedding | _        | :male   => "groom"
-  :third_crossing             | :spouse  | :female => "mother"
-  :third_crossing             | :spouse  | :male   => "father"
-  _                           | :elder   | _       => "head"
-  _                           | :child   | _       => "child"
-  _                           | :sibling | :female => "sister"
-  _                           | :sibling | :male   => "brother"
-  _                           | _        | :female => "wife"
-  _                           | _        | :male   => "husband"
+// Outside a wedding, everyone goes by what they are to the party's head.
+table term_for(head: Role, role: Role, sex: Sex) -> Str {
+  _        | :child             | _       => "child"
+  :child   | _                  | :female => "mother"
+  :child   | _                  | :male   => "father"
+  :elder   | :elder             | _       => "head"
+  :sibling | :sibling           | _       => "head"
+  _        | :elder or :sibling | :female => "sister"
+  _        | :elder or :sibling | :male   => "brother"
+  _        | _                  | :female => "wife"
+  _        | _                  | :male   => "husband"
 }
