@@ -1,6 +1,6 @@
 // One household's people, and the places where their lives were written down.
 import json { Json }
-import ./atlas { Book, Country, Page }
+import ./atlas { Book, Country, Page, Year }
 import ./clerks
 import ./names { Sex, Surname, Trade }
 import ./readings
@@ -107,8 +107,16 @@ pub type Blot = age | trade
 
 pub type DayOfYear = Int where 0 <= it < 365
 
-// One entry in a book.
-pub data Stop { stage: Stage, page: Page, day: DayOfYear = 0, blot: Blot? = none }
+// One entry in a book. If the remark that leads to it is vague, that also gives the `other_year`.
+pub data Stop {
+  stage: Stage,
+  page: Page,
+  day: DayOfYear = 0,
+  blot: Blot? = none,
+  other_year: Year? = none,
+}
+
+pub fn Stop.other_page(self) -> Page? { Page { ..@page, year: try @other_year } }
 
 // A household's records may begin and end at any stage, but they never contradict each other.
 pub type Household {
@@ -129,6 +137,12 @@ pub type Household {
     town = @stops[i].page.town
     town.country == @stops[i - 1].page.town.country or town.book == :passengers
   }
+  // A vague remark's two years run together, and both are after the entry that it stands beside.
+  claim every i, stop in @stops {
+    if stop.other_year is some(year) {
+      i > 0 and @stops[i - 1].page.year < year and (year - stop.page.year).abs() == 1
+    }
+  }
   claim @cast.child.surname == @cast.get(@life.parent).surname
   // Nobody is written down before they're born.
   claim every stop in @stops {
@@ -148,6 +162,7 @@ pub fn Household.checked(homeland: Country, life: Life, cast: Cast, stops: [Stop
   if stops.is_empty() or not stops.all(stop => could_attend(cast, stop)) { return none }
   if not stops.all(stop => stages_of(life).has(stop.stage)) { return none }
   if cast.child.surname != cast.get(life.parent).surname { return none }
+  if stops[0].other_year is not none { return none }
   for i in 1..stops.size {
     if not could_follow(stops[i - 1], stops[i]) { return none }
   }
@@ -156,10 +171,16 @@ pub fn Household.checked(homeland: Country, life: Life, cast: Cast, stops: [Stop
 }
 
 fn could_follow(earlier: Stop, later: Stop) -> Bool {
+  if later.other_year is some(year) and not could_be_mistaken(earlier, later, year) { return false }
   has_sailed = later.page.town.country != earlier.page.town.country
   later.stage.place == earlier.stage.place + 1
     and earlier.page.year < later.page.year
     and has_sailed == (later.page.town.book == :passengers)
+}
+
+// Whether the remark beside the earlier entry could give this year as well as the later one's.
+pub fn could_be_mistaken(earlier: Stop, later: Stop, year: Year) -> Bool {
+  earlier.page.year < year and (year - later.page.year).abs() == 1
 }
 
 fn could_attend(cast: Cast, stop: Stop) -> Bool {
@@ -188,6 +209,11 @@ pub fn Household.stop_after(self, earlier: Stop) -> Stop? {
 }
 
 pub fn Household.is_on(self, page: Page) -> Bool { @stops.any(stop => stop.page == page) }
+
+// Whether the household is on the page, or one of its remarks says that it may be.
+pub fn Household.may_be_on(self, page: Page) -> Bool {
+  @is_on(page) or @stops.any(stop => stop.other_page() == page)
+}
 
 // Whether any record has this person. The rest of the cast is no part of the population.
 pub fn Household.has(self, role: Role) -> Bool {

@@ -38,6 +38,9 @@ type Flaw =
   | child_bride
   | skipped_stage
   | foundling
+  | vague_first_entry
+  | own_year_as_other
+  | years_not_running
 
 test "an impossible life is refused" {
   for flaw in Flaw.all {
@@ -50,6 +53,9 @@ test "an impossible life is refused" {
       :child_bride => cast.spouse.born = 1871
       :skipped_stage => _ = stops.remove(1)
       :foundling => cast.child.surname = cast.spouse.surname
+      :vague_first_entry => stops[0].other_year = 1883
+      :own_year_as_other => stops[1].other_year = 1884
+      :years_not_running => stops[5].other_year = 1903
     }
 
     expect Household.checked(:estravia, :early_wedding, cast, stops) is none

@@ -1,4 +1,5 @@
 // The remark beside an entry, which says in a roundabout way when its people next turn up.
+import ./atlas
 import ./household { Household, Stage, Stop }
 
 // The almanac's memorable years.
@@ -21,7 +22,9 @@ pub type When =
   | at_age(Int)  // The age of whoever heads the next entry.
   | near(landmark: Landmark, years_after: Int)
 
-pub data Lead { stage: Stage, when: When }
+// A vague lead gives the year after as well. `when` is always the earlier of the two, so that the
+// wording can't tell which is true.
+pub data Lead { stage: Stage, when: When, is_vague: Bool }
 
 // The year that a careful reader would work out.
 pub spec fn meant_year(lead: Lead, home: Household, stop: Stop) -> Int {
@@ -34,15 +37,34 @@ pub spec fn meant_year(lead: Lead, home: Household, stop: Stop) -> Int {
 
 pub fn lead_from(home: Household, stop: Stop) -> Lead? {
   claim match (result, home.stop_after(stop)) {
-    (some(lead), some(next)) =>
-      lead.stage == next.stage and meant_year(lead, home, stop) == next.page.year
+    (some(lead), some(next)) => {
+      year = meant_year(lead, home, stop)
+      lead.stage == next.stage and match next.other_year {
+        none => not lead.is_vague and year == next.page.year
+        some(other) => lead.is_vague
+          and ((year, year + 1) == (next.page.year, other)
+            or (year, year + 1) == (other, next.page.year))
+      }
+    }
     (none, none) => true
     else => false
   }
 
+  // No remark sends a player back in time, or to a year that the books don't have.
+  claim if home.stops.has(stop) and result is some(lead) {
+    year = meant_year(lead, home, stop)
+    stop.page.year < year and year + (if lead.is_vague { 1 } else { 0 }) <= atlas.last_year
+  }
+
   next = try home.stop_after(stop)
-  year = next.page.year
-  nearest = Landmark.all.min_by(landmark => (year - landmark.year).abs()) else panic("no almanac")
+  year = min(next.page.year, next.other_year else next.page.year)
+  is_vague = next.other_year is not none
+
+  // Two years are counted from a landmark that's neither of them.
+  nearest = Landmark.all
+      .filter(landmark => not (is_vague and year <= landmark.year <= year + 1))
+      .min_by(landmark => (year - landmark.year).abs())
+    else panic("no almanac")
 
   // A first remark is a plain one. After that the date picks the wording, as good as at random.
   wording = if stop.stage == :first_crossing { 0 } else { stop.day % 5 }
@@ -52,13 +74,13 @@ pub fn lead_from(home: Household, stop: Stop) -> Lead? {
     else => :near(nearest, year - nearest.year)
   }
 
-  Lead { stage: next.stage, when }
+  Lead { stage: next.stage, when, is_vague }
 }
 
 pub fn remark(home: Household, stop: Stop) -> Text {
   lead = lead_from(home, stop) else return "Settled in this country."
   head = home.cast.get(lead.stage.head()).given
-  when = lead.when.text(head)
+  when = lead.when.text(head, is_vague: lead.is_vague)
   match lead.stage {
     :first_lodging | :second_lodging | :siblings_first_lodging | :siblings_second_lodging =>
       "Went {if stop.stage.book == :passengers { "inland" } else { "on" }} to lodge {when}."
@@ -72,14 +94,17 @@ pub fn remark(home: Household, stop: Stop) -> Text {
   }
 }
 
-fn When.text(self, head: Str) -> Text {
+fn When.text(self, head: Str, is_vague: Bool = false) -> Text {
   match self {
-    :years_later(years) => "{years.with_noun("year", "years")} later"
-    :at_age(age) => "when {head} was {age}"
+    :years_later(years) => "{span(years, is_vague)} later"
+    :at_age(age) => "when {head} was {age}{if is_vague { " or {age + 1}" } else { "" }}"
     :near(landmark, 0) => "in the year of {landmark.title}"
-    :near(landmark, years) => {
-      side = if years > 0 { "after" } else { "before" }
-      "{years.abs().with_noun("year", "years")} {side} {landmark.title}"
-    }
+    :near(landmark, years) if years > 0 => "{span(years, is_vague)} after {landmark.title}"
+    :near(landmark, years) =>
+      "{span(if is_vague { -years - 1 } else { -years }, is_vague)} before {landmark.title}"
   }
+}
+
+fn span(fewest: Int, is_vague: Bool) -> Text {
+  if is_vague { "{fewest} or {fewest + 1} years" } else { fewest.with_noun("year", "years") }
 }

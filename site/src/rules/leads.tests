@@ -53,3 +53,28 @@ test "the remarks on the sibling's line tell of her wedding, and then of the own
     "Settled in this country.",
   ]
 }
+
+// The remark beside the first lodging, of 1885, when it gives these years for the wedding.
+fn vague_remark(day: household.DayOfYear, true_year: atlas.Year, other_year: atlas.Year) -> Text {
+  var stops = sample_stops()[..3].map(stop => Stop { ..stop, day })
+  (stops[2].page.year, stops[2].other_year) = (true_year, other_year)
+  remark(household_of(sample_cast(), stops), stops[1])
+}
+
+test "a vague remark gives two years running, in the same words whichever is true" {
+  cases: List<(household.DayOfYear, atlas.Year, Text)> = [
+    (0, 1886, "1 or 2 years later"),
+    (0, 1887, "2 or 3 years later"),
+    (1, 1890, "when Anton was 28 or 29"),
+    (3, 1886, "3 or 4 years after the Great Frost"),
+    (3, 1887, "4 or 5 years after the Great Frost"),
+    (3, 1888, "1 or 2 years after the Comet"),
+    (3, 1889, "2 or 3 years after the Comet"),
+  ]
+  for (day, year, words) in cases {
+    expect vague_remark(day, year, year + 1) == "Left for Anton's wedding {words}."
+    expect vague_remark(day, year + 1, year) == "Left for Anton's wedding {words}."
+  }
+
+  expect When.near(:frost, -2).text("Vera", is_vague: true) == "1 or 2 years before the Great Frost"
+}

@@ -65,8 +65,9 @@ pub table Seal | title: Str {
 
 pub fn Seal.is_earned(self, game: Inquiry) -> Bool {
   match self {
-    // A page that has the family isn't wasted, even if the chain passes it by.
-    :thrift => game.pages.all(page => game.people.households[inquiry.family].is_on(page))
+    // A page that has the family isn't wasted, even if the chain passes it by. Nor is the other
+    // page of a vague remark.
+    :thrift => game.pages.all(page => game.people.households[inquiry.family].may_be_on(page))
     :care => not game.has_blundered
     :wit => not game.was_helped
   }

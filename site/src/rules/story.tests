@@ -1,7 +1,8 @@
 import ./atlas { Page }
 import ./deal
+import ./population { Population }
 import ./routes { accepted_links, every_chain, waste_requests }
-import ./samples { late_family, siblings_family }
+import ./samples { household_of, late_family, sample_cast, sample_stops, siblings_family }
 
 test "a single wasted request loses the seal for thrift" {
   wastes_one = each(false, true)
@@ -74,4 +75,17 @@ test "the story follows the family's own life" {
     "The three sail to Gullwick.",
     "Vera marries Hugo in Abbotsmere.",
   ]
+}
+
+test "neither year of a vague remark is wasted, but any other year or town is" {
+  var stops = sample_stops()
+  stops[2].other_year = 1889
+  people = Population([household_of(sample_cast(), stops)])
+  for town in atlas.Town.all {
+    for year in 1886..=1889 {
+      var game = Inquiry(people)
+      _ = game.request(Page { town, year })
+      expect Seal.thrift.is_earned(game) == (town == :kirkallow and year >= 1888)
+    }
+  }
 }
