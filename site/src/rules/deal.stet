@@ -2,10 +2,11 @@
 import random { Rng }
 import ./atlas { Country, Page, Year }
 import ./case { Case }
+import ./claimants
 import ./crowd
 import ./household { Household, Life }
 import ./lives
-import ./namesakes { Difference }
+import ./namesakes
 import ./population { Population, Record }
 
 // There are few enough that the tests can play every one.
@@ -25,14 +26,14 @@ pub fn deal(number: CaseNumber) -> Case {
 
 fn attempt(edit rng: Rng) -> Case? {
   family = try invent_family(edit rng, :early_wedding)
-  rivals = try rival_claimants(edit rng, family)
+  rivals = try claimants.odd_rivals(edit rng, family)
   var households: List<Household> = [family] + rivals
   var letters =
     List.filled_by(households.size, index => Record { household: index, paper: :letter })
   rng.shuffle(edit letters)
   for stop in family.stops {
     for difference in rng.sample(namesakes.fair_differences(stop.stage), namesakes_on_a_page) {
-      decoy = try namesakes.lookalike(edit rng, family, :entry(stop.stage), stop.page, difference)
+      decoy = try namesakes.lookalike(edit rng, family, family.cast, :entry(stop.stage), stop.page, difference)
       households.push(decoy)
     }
   }
@@ -58,17 +59,4 @@ fn invent_family(edit rng: Rng, life: Life) -> Household? {
   }
 
   family
-}
-
-// Three namesakes of the heir, who married in the same year in other countries.
-fn rival_claimants(edit rng: Rng, family: Household) -> List<Household>? {
-  wedding = (try family.stop_at(:childs_wedding)).page
-  abroad = rng.sample(Country.all.filter(country => country != wedding.town.country), 3)
-  var rivals = List<Household>()
-  for i, difference in rng.sample(Difference.all, abroad.size) {
-    page = Page { ..wedding, town: abroad[i].town(:marriages) }
-    rivals.push(try namesakes.lookalike(edit rng, family, :letter, page, difference))
-  }
-
-  rivals
 }

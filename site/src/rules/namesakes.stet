@@ -19,21 +19,23 @@ pub fn fair_differences(stage: Stage) -> List<Difference> {
   if is_like_the_tag { [:age, :trade, :company] } else { [:age, :trade, :company, :surname] }
 }
 
-// A household whose paper resembles the family's. It's on this page at that stage, and shares no
-// other page with the family. Returns none if chance doesn't come up with one.
+// A household whose paper resembles the model's, and whose head has only this difference, if any.
+// It's on this page at that stage, and on no other where the family may be. Returns none if chance
+// doesn't come up with one.
 pub fn lookalike(
   edit rng: Rng,
   family: Household,
+  model: Cast,
   paper: Paper,
   page: Page,
-  difference: Difference,
+  difference: Difference?,
 ) -> Household? {
   stage = paper.stage()
   for _ in 0..100 {
     course = lives.course_through(edit rng, family.life, stage, page)
-    cast = lookalike_cast(edit rng, family.cast, course, paper, difference)
+    cast = lookalike_cast(edit rng, model, course, paper, difference)
     var stops = lives.stops_along(edit rng, course)
-    if stops.any(stop => stop.page != page and family.is_on(stop.page)) { continue }
+    if stops.any(stop => stop.page != page and family.may_be_on(stop.page)) { continue }
     for edit stop in stops {
       if stop.stage == stage and hides(stop, difference) { stop.blot = none }
     }
@@ -46,8 +48,8 @@ pub fn lookalike(
   none
 }
 
-fn hides(stop: Stop, difference: Difference) -> Bool {
-  (stop.blot, difference) is (some(:age), :age) | (some(:trade), :trade)
+fn hides(stop: Stop, difference: Difference?) -> Bool {
+  (stop.blot, difference) is (some(:age), some(:age)) | (some(:trade), some(:trade))
 }
 
 fn lookalike_cast(
@@ -55,15 +57,16 @@ fn lookalike_cast(
   real: Cast,
   course: Course,
   paper: Paper,
-  difference: Difference,
+  difference: Difference?,
 ) -> Cast {
-  surname = if difference == :surname { real.elder.surname.twin() } else { real.elder.surname }
+  head = real.get(paper.stage().head())
+  surname = if difference == :surname { head.surname.twin() } else { head.surname }
   lineage = Lineage { surname, elder: real.elder.sex, child: real.child.sex }
   var cast =
     lives.cast_for(edit rng, course, lineage, avoided: Role.all.map(role => real.get(role).given))
   for role in paper.named() {
     if role == paper.stage().head() {
-      cast.get(role) = varied(edit rng, real.get(role), difference)
+      cast.get(role) = varied(edit rng, head, difference)
     } else if difference != :company {
       // Companions always differ in something, so the family's own can settle a blotted entry.
       is_by_age = role == :child or rng.below(2) == 0
@@ -76,7 +79,7 @@ fn lookalike_cast(
   cast
 }
 
-fn varied(edit rng: Rng, take person: Person, difference: Difference) -> Person {
+pub fn varied(edit rng: Rng, take person: Person, difference: Difference?) -> Person {
   if difference == :age { person.born += lives.pick(edit rng, [-4, -3, -2, -1, 2, 3]) }
   if difference == :trade {
     person.trade = lives.pick(edit rng, Trade.all.filter(trade => trade != person.trade))
