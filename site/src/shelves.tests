@@ -58,7 +58,7 @@ test "starting again asks first, and then clears the desk" {
 
 test "a save that can't be right is set aside" {
   tab = open_blank_tab()
-  tab.store(:local, "progress", each("not JSON", `{"number": 201}`))
+  tab.store(:local, "progress", each("not JSON", `{"number": 261}`))
   tab.visit("/")
   expect tab.texts(css("#top hgroup p")) == ["Lost Property Office, 1931 · Item No. 1"]
 }

@@ -23,6 +23,7 @@ fn all_about(home: Household) -> Text {
 
   for stop in home.stops {
     text.add(", {stop.stage.name} {stop.page.title()} {stop.day} {stop.blot?.name else "clean"}")
+    if stop.other_year is some(year) { text.add(" or {year}") }
   }
 
   text
@@ -44,7 +45,7 @@ fn catalog_line(number: CaseNumber) -> Text {
 
 test "every number deals the case that it always has, down to the last stranger" {
   set_time_limit(10m)
-  number = each(1..=200)
+  number = each(1..=260)
   expect catalog_line(number) == catalog.lines()[number - 1]
 }
 

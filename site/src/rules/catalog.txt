@@ -198,3 +198,63 @@
 198 | Hugo Mauss… | Gullwick, 1885 | Otto Mausceyt | 6579c0d6
 199 | Otto Kauss… | Gullwick, 1886 | Lorenz Cousthel | e9e7d14f
 200 | Davin Weiss… | Skarhaven, 1884 | Bruno Veysrouph | 26401c15
+201 | Anton Schwei… | Skarhaven, 1884 | Felix Shveycarn | fea246d3
+202 | Pavel Jauk… | Marisola, 1883 | Ruben Youcerits | c4947d2d
+203 | Lena Jess… | Marisola, 1885 | Nadia Yescovits | 3638611b
+204 | Nils Kauss… | Zelnograd, 1886 | Greta Coustall | 9b18916d
+205 | Milo Schaul… | Belancre, 1882 | Pavel Shoulvits | ab525f9a
+206 | Frida Thann… | Skarhaven, 1883 | Viktor Thanveyc | 727daaee
+207 | Dora Brann… | Skarhaven, 1884 | Vera Branoreets | 8ea95736
+208 | Otto Reiff… | Zelnograd, 1883 | Felix Reypherkou | 440e746f
+209 | Felix Krauth… | Gullwick, 1885 | Ruben Croutreel | 26714f03
+210 | Hugo Krauth… | Belancre, 1882 | Ivo Croutveel | 19580827
+211 | Felix Krauth… | Gullwick, 1885 | Selma Croutreell | 678ddc6b
+212 | Emil Wietz… | Skarhaven, 1882 | Clara Veetskoph | db42b56a
+213 | Greta Kauss… | Gullwick, 1883 | Dora Cousthal | 80d07fa4
+214 | Clara Jell… | Marisola, 1882 | Zofia Yellshoub | 392d3003
+215 | Selma Wietz… | Zelnograd, 1886 | Pavel Veetscoph | d1a30d4d
+216 | Clara Brann… | Gullwick, 1886 | Lena Branoveets | 57c58f8c
+217 | Selma Koll… | Zelnograd, 1883 | Ulric Collveyt | e11d35dc
+218 | Selma Leith… | Zelnograd, 1886 | Petra Leytcous | 91a763be
+219 | Tilda Kauss… | Skarhaven, 1886 | Vera Coustal | 7ced6343
+220 | Davin Reiff… | Skarhaven, 1881 | Frida Reyffencou | da1ab777
+221 | Ada Kietz… | Skarhaven, 1885 | Petra Ceetsvann | e36ce2b0
+222 | Clara Kauss… | Belancre, 1881 | Una Coustal | aca8b365
+223 | Rosa Mauss… | Zelnograd, 1884 | Ilse Moussleyt | a5371645
+224 | Ivo Jess… | Marisola, 1882 | Lorenz Yescovits | 16c98226
+225 | Bruno Thann… | Gullwick, 1886 | Rosa Tanveyl | 8811ffdc
+226 | Casper Schwei… | Belancre, 1884 | Rosa Shveycann | f4de976f
+227 | Nils Jell… | Skarhaven, 1883 | Zofia Yelshoub | 5c77e580
+228 | Vera Krauth… | Zelnograd, 1884 | Frida Crautveell | a60ca2d5
+229 | Berta Schief… | Marisola, 1881 | Vera Sheefcarl | 161416cf
+230 | Vera Leith… | Skarhaven, 1885 | Una Leytcous | 470a0ae9
+231 | Pavel Weiss… | Zelnograd, 1883 | Vera Veyskouff | f6289413
+232 | Anton Schwei… | Skarhaven, 1882 | Emil Shveycan | d00c81cd
+233 | Anton Dietz… | Gullwick, 1881 | Bruno Deetslouph | 5f58aff0
+234 | Tomas Jauk… | Marisola, 1885 | Lorenz Youcevits | 76e18cac
+235 | Rosa Mauss… | Marisola, 1885 | Ruben Mousceyt | a22192d8
+236 | Ada Thiel… | Zelnograd, 1881 | Zofia Teelschou | 8c032b39
+237 | Nils Jauk… | Marisola, 1881 | Viktor Yaucevits | 58759b2f
+238 | Berta Weiss… | Zelnograd, 1884 | Nadia Veyscouff | 27a9c35b
+239 | Gregor Weiss… | Zelnograd, 1884 | Davin Veyssrouph | 63923f5f
+240 | Ilse Mauss… | Skarhaven, 1882 | Selma Mousleyt | e9752837
+241 | Rosa Jess… | Marisola, 1886 | Frida Yescovits | dd7f60e2
+242 | Casper Jess… | Zelnograd, 1882 | Tomas Yescovits | 1a821a63
+243 | Vera Wietz… | Gullwick, 1885 | Hanna Veetzcoph | 4c2e54af
+244 | Ivo Schaul… | Marisola, 1882 | Stefan Shoulnits | 92913066
+245 | Viktor Schwei… | Belancre, 1884 | Pavel Shveycarn | 4232c450
+246 | Hugo Jess… | Gullwick, 1881 | Emil Yesscowits | 6cf30d02
+247 | Marta Leith… | Skarhaven, 1881 | Ulric Leythcous | c331c83c
+248 | Emil Leith… | Skarhaven, 1882 | Tomas Leytnous | 4b248b88
+249 | Selma Reiff… | Zelnograd, 1882 | Petra Reyffercou | 02c02dfe
+250 | Nadia Kietz… | Skarhaven, 1884 | Ilse Ceetsman | 1f592487
+251 | Hugo Reiff… | Gullwick, 1882 | Stefan Reyphencou | bb08397c
+252 | Ulric Mauss… | Gullwick, 1885 | Ruben Moussleyt | 9a9aa04f
+253 | Ruben Mauss… | Skarhaven, 1886 | Viktor Mousceyth | 5f2c5391
+254 | Davin Weiss… | Gullwick, 1881 | Hugo Veyscouph | 43ba3845
+255 | Zofia Jell… | Zelnograd, 1886 | Petra Yelshouc | 386937fb
+256 | Viktor Reiff… | Gullwick, 1881 | Dora Reyphercou | c9d876a9
+257 | Tomas Jell… | Marisola, 1885 | Vera Yellshoub | cb8dba6d
+258 | Lorenz Schief… | Marisola, 1885 | Marta Sheefcarl | 3bb6836d
+259 | Edda Koll… | Skarhaven, 1881 | Nils Colreyt | d8fb1183
+260 | Ulric Schwei… | Skarhaven, 1883 | Hanna Schveycan | a7868925

@@ -10,6 +10,7 @@ import ./labels { Label }
 import ./leads { Landmark }
 import ./population { Record }
 import ./records { Line }
+import ./story { Seal }
 
 fn the_only<T: Copy>(candidates: [T]) -> T {
   if candidates.size != 1 { panic("the clues fit {candidates.size} answers") }
@@ -26,8 +27,14 @@ fn country_on(label: Label) -> Country {
   }
 }
 
-fn year_in(remark: Str, written: Int, known: [Line]) -> Int {
-  number = remark.replace(".", "").words().list().filter_map(word => word.to_int()).first() else 0
+// A vague remark has two numbers, and each gives a year.
+fn years_in(remark: Str, written: Int, known: [Line]) -> List<Int> {
+  numbers = remark.replace(".", "").words().list().filter_map(word => word.to_int())
+  if numbers.is_empty() { return [year_by(0, remark, written, known)] }
+  numbers.map(number => year_by(number, remark, written, known)).sorted()
+}
+
+fn year_by(number: Int, remark: Str, written: Int, known: [Line]) -> Int {
   if Landmark.all.first_where(it => remark.contains(it.title)) is some(landmark) {
     return landmark.year + (if remark.contains("before") { -number } else { number })
   }
@@ -73,20 +80,36 @@ fn pin_one_of(candidates: [Record], puzzle: Case, edit game: Inquiry, edit known
   known += lines_of(puzzle, found)
 }
 
-fn reason_out(puzzle: Case) -> Inquiry {
+// Requests the pages in turn, until one seems to have the family.
+fn search(pages: [Page], puzzle: Case, edit game: Inquiry, known: [Line]) -> Page {
+  for page in pages {
+    if not game.request(page) { panic("the requests ran out") }
+    if puzzle.people.entries_on(page).any(it => looks_right(puzzle, it, known)) { return page }
+  }
+
+  panic("the family is on no page that the remark gives")
+}
+
+// `later_first` says which year to try first at each vague remark in turn.
+fn reason_out(puzzle: Case, later_first: [Bool] = []) -> Inquiry {
   stickers = labels.labels_of(puzzle.family())
   :steamer(_, year) = stickers[0] else panic("the first label has no year")
-  var game = Inquiry(puzzle.people), known = lines_of(puzzle, inquiry.suitcase), moves = 0
-  var page = Page { town: country_on(stickers[0]).town(:passengers), year }
+  var game = Inquiry(puzzle.people)
+  var known = lines_of(puzzle, inquiry.suitcase)
+  var moves = 0
+  var doubts = 0
+  var pages: List<Page> = [Page { town: country_on(stickers[0]).town(:passengers), year }]
   loop {
-    _ = game.request(page)
+    page = search(pages, puzzle, edit game, known)
     pin_one_of(puzzle.people.entries_on(page), puzzle, edit game, edit known)
     remark = leads.remark(puzzle.family(), puzzle.people.stop(game.latest()) else panic("no entry"))
     if remark.starts_with("Settled") { break }
     if book_in(remark) == :passengers { moves += 1 }
-    page = Page {
-      town: country_on(stickers[moves]).town(book_in(remark)),
-      year: year_in(remark, page.year, known),
+    town = country_on(stickers[moves]).town(book_in(remark))
+    pages = years_in(remark, page.year, known).map(it => Page { town, year: it })
+    if pages.size > 1 {
+      if later_first[doubts] { pages.reverse() }
+      doubts += 1
     }
   }
 
@@ -94,10 +117,23 @@ fn reason_out(puzzle: Case) -> Inquiry {
   game
 }
 
-test "every suitcase can be reasoned out in seven requests, without a guess" {
+test "every suitcase in the front room can be reasoned out in seven requests, without a guess" {
   set_time_limit(10m)
-  for number in 1..=deal.case_count {
+  for number in 1..=200 {
     game = reason_out(deal.deal(number))
     expect game.is_solved() and game.pages.size == 7 and not game.has_blundered
   }
+}
+
+test "nine requests earn every seal in the back room, whichever year is tried first" {
+  set_time_limit(10m)
+  puzzle = deal.deal(each(201..=260))
+  var requests = List<Int>()
+  for later_first in [[false, false], [false, true], [true, false], [true, true]] {
+    game = reason_out(puzzle, later_first: later_first)
+    expect game.is_solved() and Seal.all.all(seal => seal.is_earned(game))
+    requests.push(game.pages.size)
+  }
+
+  expect requests.sorted() == [7, 8, 8, 9]
 }

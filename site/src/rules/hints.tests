@@ -49,7 +49,7 @@ fn obey(words: Str, puzzle: Case, edit game: Inquiry) -> Bool {
 
 test "in every case, the hints alone lead through the family's seven pages in order" {
   set_time_limit(10m)
-  puzzle = deal.deal(each(1..=200))
+  puzzle = deal.deal(each(1..=260))
   var game = Inquiry(puzzle.people)
   while hint(puzzle, game) is some(words) { expect obey(words, puzzle, edit game) }
   expect game.is_solved() and game.pages == puzzle.family().stops.map(stop => stop.page)
@@ -57,7 +57,7 @@ test "in every case, the hints alone lead through the family's seven pages in or
 
 test "in every case, a hint takes any chain a step further, whatever it has skipped" {
   set_time_limit(10m)
-  puzzle = deal.deal(each(1..=200))
+  puzzle = deal.deal(each(1..=260))
   for start in every_chain(puzzle, accepted_links(puzzle)) {
     var game = copy start
     while game.links == start.links and hint(puzzle, game) is some(words) {
@@ -103,7 +103,7 @@ fn are_hints_right(
 
 test "in every case, a player who is short of requests wins by hints if anyone could" {
   set_time_limit(10m)
-  puzzle = deal.deal(each(1..=200))
+  puzzle = deal.deal(each(1..=260))
   links = accepted_links(puzzle)
 
   // `hint` would find these again each time.

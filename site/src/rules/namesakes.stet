@@ -19,6 +19,12 @@ pub fn fair_differences(stage: Stage) -> List<Difference> {
   if is_like_the_tag { [:age, :trade, :company] } else { [:age, :trade, :company, :surname] }
 }
 
+// Where the family isn't on the page to compare with, a namesake has to be at odds with its earlier
+// records. Other companions wouldn't be, since people part and meet.
+pub fn plain_differences(stage: Stage) -> List<Difference> {
+  fair_differences(stage).filter(difference => difference is :age | :trade)
+}
+
 // A household whose paper resembles the model's, and whose head has only this difference, if any.
 // It's on this page at that stage, and on no other where the family may be. Returns none if chance
 // doesn't come up with one.

@@ -16,7 +16,7 @@ test "each suitcase keeps its last good game, and is named if it had only bad on
 ) {
   games = written.map(it => it.text()).join(", ")
   found = Salvage.from_text("\{\"number\": {on_desk}, \"games\": [{games}]}")
-  expect found.number == if 1 <= on_desk <= 200 { on_desk } else { 1 }
+  expect found.number == if 1 <= on_desk <= 260 { on_desk } else { 1 }
   var lost = List<Int>()
   for number in 1..=4 {
     own = written.filter(it => it.number == number)

@@ -16,7 +16,7 @@ test "a single wasted request loses the seal for thrift" {
 
 test "every way of winning every case earns all three seals, unless a page was the wrong one" {
   set_time_limit(10m)
-  puzzle = deal.deal(each(1..=200))
+  puzzle = deal.deal(each(1..=260))
   last_link = try puzzle.true_chain.last()
   for start in every_chain(puzzle, accepted_links(puzzle)) {
     if start.is_solved() { expect Seal.all.all(seal => seal.is_earned(start)) }
@@ -34,7 +34,7 @@ test "every way of winning every case earns all three seals, unless a page was t
 
 test "every case's story agrees with its records, and ends in the heir's signature" {
   set_time_limit(10m)
-  puzzle = deal.deal(each(1..=200))
+  puzzle = deal.deal(each(1..=260))
   told = chapters(puzzle.family())
   expect told.size == 7
   var spelling = names.capitalized(puzzle.family().cast.elder.surname.original())
