@@ -125,7 +125,7 @@ test "the message names every lost game in order, and leaves room to play on a p
   set_time_limit(120s)
   (numbers, words) = each(
     ([9, 2, 5], "The games for No. 2, No. 5 and No. 9 were set aside."),
-    (List.filled_by(200, i => i + 1), "No. 198, No. 199 and No. 200 were set aside."),
+    (List.filled_by(260, i => i + 1), "No. 258, No. 259 and No. 260 were set aside."),
   )
   tab = open_with(`{"games": [` + numbers.map(it => "[{it}, null]").join(", ") + "]}")
   tab.resize(360, 740)

@@ -3,7 +3,7 @@ import json { Json }
 import storage
 import widgets/dialog
 import ./rules/atlas { Page }
-import ./rules/deal { CaseNumber }
+import ./rules/deal { CaseNumber, Room }
 import ./rules/evidence { Link, Verdict }
 import ./rules/inquiry { Inquiry }
 import ./rules/population { Mention, Population }
@@ -76,6 +76,7 @@ fn change<R: Owned>(make_change: pure fn(edit Progress) -> R) -> R {
 }
 
 pub live number = @progress.number
+pub live room = deal.room_of(@number)
 pub live saves = @progress.games
 pub live puzzle = deal.deal(@number)
 pub live game = Inquiry.resume(@puzzle.people, save_for(@number))
@@ -145,11 +146,13 @@ pub fn take_down(case_number: CaseNumber) {
   go_to(:suitcase)
 }
 
-// The next suitcase along the shelves that hasn't gone home.
-pub live next_number: CaseNumber? = List
-  .filled_by(deal.case_count, step => (@number + step) % deal.case_count + 1)
-  .filter_map(it => CaseNumber.of(it))
-  .first_where(it => not save_for(it).says_solved())
+// The next suitcase along this room's shelves that hasn't gone home.
+pub live next_number: CaseNumber? =
+  unreturned(@room).first_where(it => it > @number) else unreturned(@room).first()
+
+pub fn unreturned(within: Room) -> List<CaseNumber> {
+  within.numbers().filter(it => not save_for(it).says_solved())
+}
 
 pub action start_again() {
   skip if running

@@ -1,11 +1,24 @@
 // Steps that the page tests share. They play suitcase No. 1, which is Bruno Brannowietz's.
+import json
 import test_tabs { BrowserTab, css, open_blank_tab }
+import ./rules/case
+import ./rules/deal
 
 pub fn open_with(save: Str) -> BrowserTab {
   tab = open_blank_tab()
   tab.store(:local, "progress", save)
   tab.visit("/")
   tab
+}
+
+// A save with this suitcase on the desk, and a win for each of those that were `returned`.
+pub fn save_with_wins(on_desk: Int, returned: [Int]) -> Text {
+  games = returned.map(number => {
+    puzzle = deal.deal(number)
+    "[{number}, {json.encode(case.follow(puzzle.people, puzzle.true_chain).saved())}]"
+  })
+
+  "\{\"number\": {on_desk}, \"games\": [{games.join(", ")}]}"
 }
 
 pub fn fill_slip(tab: BrowserTab, town: Str, year: Str) {

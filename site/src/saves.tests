@@ -1,8 +1,5 @@
-import json
 import test_tabs { BrowserTab, css, open_blank_tab, wait }
-import ./playing { allowance, open_with, request, trace_family }
-import ./rules/case
-import ./rules/deal
+import ./playing { allowance, open_with, request, save_with_wins, trace_family }
 
 with test_tabs
 
@@ -42,17 +39,11 @@ test "the shelves show another suitcase as returned only if its chain holds" {
   expect tab.is_visible(label)
 }
 
-fn winning_save(number: deal.CaseNumber) -> Text {
-  puzzle = deal.deal(number)
-  "[{number}, {json.encode(case.follow(puzzle.people, puzzle.true_chain).saved())}]"
-}
-
 // The saves are made by native code, so this also checks that the page's JavaScript deals alike.
 test "other suitcases end with their own heirs, and lead on to one that hasn't gone home" {
   set_time_limit(120s)
   (number, heir) = each((2, "Hanna Yelshouc"), (200, "Bruno Veysrouph"))
-  games = [winning_save(1), winning_save(2), winning_save(200)].join(", ")
-  tab = open_with(`{"number": ` + "{number}" + `, "games": [` + games + "]}")
+  tab = open_with(save_with_wins(number, [1, 2, 200]))
   expect tab.is_visible("Returned to {heir}") and tab.count(css(".earned")) == 3
   tab.click("Take down the next suitcase")
   expect tab.texts(css("#top hgroup p")) == ["Lost Property Office, 1931 · Item No. 3"]
@@ -101,4 +92,27 @@ test "there's no message for an empty browser, a sound save, or a move that the 
   tab.store(:local, "progress", each(none, some(first_release), some(forged_win)))
   tab.visit("/")
   expect tab.is_visible("The Unclaimed Suitcase") and notice(tab).is_empty()
+}
+
+test "No. 260 can be on the desk, but No. 261 can't" {
+  set_time_limit(120s)
+  (saved, opened, message) = each((260, 260, ""), (261, 1, unread))
+  tab = open_with("\{\"number\": {saved}}")
+  expect tab.texts(css("#top hgroup p")) == ["Lost Property Office, 1931 · Item No. {opened}"]
+  expect notice(tab).join("") == message
+}
+
+test "a back-room game that can't be read is set aside like any other" {
+  set_time_limit(120s)
+  tab = open_with(first_release.replace("}]]}", "}], [230, {too_late}]]}"))
+  expect tab.is_visible("Returned to Ruben Branoviets")
+  expect notice(tab) == ["{unread} The game for No. 230 was set aside."]
+}
+
+test "the shelves judge a back-room win like any other" {
+  set_time_limit(120s)
+  tab = open_with(save_with_wins(1, [201, 260]).replace("[201, ", "[202, "))
+  tab.click("Shelves")
+  wait(1s)
+  expect tab.is_visible("No. 202, begun") and tab.is_visible("No. 260, returned")
 }

@@ -8,7 +8,7 @@ pub const in_a_family = 2
 
 // The same household, with this many vague remarks.
 pub fn blurred(edit rng: Rng, home: Household, count: Int) -> Household {
-  var stops = home.stops
+  var stops = copy home.stops
   for _ in 0..count {
     // The side comes first, since fewer remarks have room for an earlier year than for a later.
     side = if rng.below(2) == 0 { -1 } else { 1 }

@@ -9,7 +9,7 @@ pub view HowToPlay() {
     <li>
       <b>"Request a page. "</b>
       "Work out a town and a year from the labels and the clerks' remarks. "
-      "You have {inquiry.allowance} requests, and 7 are enough."
+      "You have {inquiry.allowance} requests, and {desk.room.enough_requests} are enough."
     </li>
     <li>
       <b>"Find your family. "</b>

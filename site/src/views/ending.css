@@ -7,6 +7,7 @@
 
 .thanks { display: grid; gap: 0.75rem; justify-items: start }
 .thanks p { font-size: 1.1rem; line-height: 1.35 }
+.onward { display: flex; flex-wrap: wrap; gap: 0.5rem }
 .rubber-stamp { color: var(--green) }
 
 .seals { display: flex; gap: 1rem; margin: 0; padding: 0; list-style: none }

@@ -24,11 +24,16 @@ pub view Ending() {
         "{names.capitalized(cast.elder.surname.original())}! Thank you for finding us.”"
       </p>
       <Seals/>
-      if desk.next_number is some(next) {
-        <button class="primary" on.click={desk.take_down(next)}>
-          "Take down the next suitcase"
-        </button>
-      }
+      <div class="onward">
+        if desk.next_number is some(next) {
+          <button class="primary" on.click={desk.take_down(next)}>
+            "Take down the next suitcase"
+          </button>
+        }
+        if desk.room == :front and desk.unreturned(:back).first() is some(harder) {
+          <button on.click={desk.take_down(harder)}>"Try the back room"</button>
+        }
+      </div>
     </section>
     <Chart route={[family.homeland.town(:passengers)] + family.stops.map(stop => stop.page.town)}/>
     <Story family={family}/>

@@ -9,11 +9,14 @@
   grid-template-columns: repeat(auto-fill, minmax(3.2rem, 1fr));
   grid-auto-rows: 3.6rem;
   column-gap: 0.5rem;
-  max-height: min(23.9rem, 50dvh); /* This cuts a row in half, to show that there are more. */
   padding: 0 0.6rem;
   overflow-y: auto;
   background: repeating-linear-gradient(#2a1a0e 0 3.25rem, #a87a48 0 3.6rem) local;
 }
+
+/* Each height cuts a row in half, to show that there are more. */
+.front { max-height: min(16.7rem, 26dvh) }
+.back { max-height: min(9.5rem, 20dvh) }
 
 .case {
   position: relative;

@@ -1,7 +1,7 @@
 // The dialog for taking another suitcase, or starting this one again.
 import widgets/dialog
 import ../desk
-import ../rules/deal
+import ../rules/deal { Room }
 import ../rules/inquiry { Inquiry }
 import ../rules/save { Save }
 
@@ -41,23 +41,12 @@ pub view Shelf(on.close) {
         "Each number is a different family, and is the same for a friend. Your progress on each is kept."
       </p>
     </hgroup>
-    <div class="racks">
-      for number in 1..=deal.case_count {
-        state = state_of(desk.save_for(number), @false_wins.has(number))
-        <button
-          class="plain case {state.name}"
-          aria-label="No. {number}, {state.title}"
-          aria-pressed={number == desk.number}
-          autofocus={number == desk.number}
-          on.click={
-            desk.take_down(number)
-            on.close()
-          }
-        >
-          "{number}"
-        </button>
-      }
-    </div>
+    <Racks room={:front} false_wins={@false_wins} on.choose={on.close()}/>
+    <hgroup>
+      <h3>"The back room"</h3>
+      <p>"These are harder. Lives vary, some remarks are vague, and no letter stands out."</p>
+    </hgroup>
+    <Racks room={:back} false_wins={@false_wins} on.choose={on.close()}/>
     <footer>
       for state in State.all { <span class="key {state.name}">{state.title}</span> }
       <button
@@ -72,4 +61,25 @@ pub view Shelf(on.close) {
       <button on.click={on.close()}>"Close"</button>
     </footer>
   </dialog.Dialog>
+}
+
+// Each room scrolls by itself, so the back room is in view from the start.
+view Racks(room: Room, false_wins: Set<Int>, on.choose) {
+  <div class="racks {room.name}">
+    for number in room.numbers() {
+      state = state_of(desk.save_for(number), false_wins.has(number))
+      <button
+        class="plain case {state.name}"
+        aria-label="No. {number}, {state.title}"
+        aria-pressed={number == desk.number}
+        autofocus={number == desk.number}
+        on.click={
+          desk.take_down(number)
+          on.choose()
+        }
+      >
+        "{number}"
+      </button>
+    }
+  </div>
 }
