@@ -1,8 +1,8 @@
 // What really happened, as it's told once the suitcase has gone home.
 import ./clerks
-import ./household { Household, Stop }
+import ./household { Household, Life, Person, Stop }
 import ./inquiry { Inquiry }
-import ./names { Trade }
+import ./names { Sex, Trade }
 
 // `respelled_by` names the clerk, if this is where the spelling changed.
 pub data Chapter { key year: Int, event: Text, spelling: Text, respelled_by: Text? }
@@ -38,7 +38,36 @@ fn event_at(family: Household, stop: Stop) -> Text {
   }
 }
 
-pub table keepsake(trade: Trade) -> Str {
+// What the heir says on opening the suitcase.
+pub fn thanks(family: Household) -> Text {
+  (cast, writer) = (family.cast, letter_writer(family).given)
+  heirloom = "my {kinship(family.life, cast.elder.sex)}'s {keepsake(cast.elder.trade)}"
+  sent = if family.life == :siblings_line { "wrote to {cast.sibling.given}" } else { "sent us" }
+  pictured = if family.life == :early_wedding {
+    "a face that I had forgotten"
+  } else {
+    "my parents and me"
+  }
+
+  surname = names.capitalized(cast.elder.surname.original())
+  "Here is {heirloom}, and every letter that {writer} {sent}, and a photograph of {pictured}. "
+    + "So we began as {surname}! Thank you for finding us."
+}
+
+// The letters in the suitcase are from the sibling who stayed behind, or else are love letters.
+pub fn letter_writer(family: Household) -> read Person {
+  family.cast.get(if family.life == :siblings_line { :spouse } else { :sibling })
+}
+
+// What the suitcase's owner is to the heir.
+table kinship(life: Life, owner: Sex) -> Str {
+  :siblings_line | :female => "aunt"
+  :siblings_line | :male   => "uncle"
+  _              | :female => "mother"
+  _              | :male   => "father"
+}
+
+table keepsake(trade: Trade) -> Str {
   :baker   => "rolling pin"
   :binder  => "bone folder"
   :brewer  => "pewter tasting cup"

@@ -1,8 +1,11 @@
 import ./atlas { Page }
 import ./deal
+import ./leads
 import ./population { Population }
 import ./routes { accepted_links, every_chain, waste_requests }
-import ./samples { household_of, late_family, sample_cast, sample_stops, siblings_family }
+import ./samples {
+  household_of, late_family, sample_cast, sample_family, sample_stops, siblings_family,
+}
 
 test "a single wasted request loses the seal for thrift" {
   wastes_one = each(false, true)
@@ -88,4 +91,40 @@ test "neither year of a vague remark is wasted, but any other year or town is" {
       expect Seal.thrift.is_earned(game) == (town == :kirkallow and year >= 1888)
     }
   }
+}
+
+test "the heir's thanks are true to each life" {
+  (family, finds) = each(
+    (
+      sample_family(),
+      "father's drawknife, and every letter that Ilse sent us, and a photograph of a face that I had forgotten",
+    ),
+    (
+      late_family(),
+      "father's drawknife, and every letter that Ilse sent us, and a photograph of my parents and me",
+    ),
+    (
+      siblings_family(),
+      "uncle's drawknife, and every letter that Otto wrote to Ilse, and a photograph of my parents and me",
+    ),
+  )
+  expect thanks(family)
+    == "Here is my {finds}. So we began as Weisskauff! Thank you for finding us."
+}
+
+test "in every case, the story and the remarks tell of the owner's death just if there was one" {
+  set_time_limit(10m)
+  family = deal.deal(each(1..=260)).family()
+  owner = family.cast.elder
+  deaths = if family.life == :late_wedding { 0 } else { 1 }
+  expect chapters(family).count(it => it.event.contains("{owner.given}'s death")) == deaths
+  expect family.stops.count(stop => leads.remark(family, stop).contains("died")) == deaths
+  (woman, man) = if family.life == :siblings_line {
+    ("aunt", "uncle")
+  } else {
+    ("mother", "father")
+  }
+
+  expect thanks(family).starts_with("Here is my {if owner.sex == :female { woman } else { man }}'s")
+  expect family.cast.spouse.sex != family.cast.get(family.life.parent).sex
 }

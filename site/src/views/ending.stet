@@ -3,7 +3,6 @@ import icons { Icon }
 import ../desk
 import ../rules/atlas
 import ../rules/household { Household }
-import ../rules/names
 import ../rules/story { Seal }
 import ./chart { Chart }
 import ./open_suitcase { OpenSuitcase }
@@ -17,12 +16,7 @@ pub view Ending() {
     <section class="thanks">
       <strong class="rubber-stamp">"Claimed"</strong>
       <h2>"Returned to {cast.child.given} {family.spelling(:child, atlas.present_year)}"</h2>
-      <p class="handwritten">
-        "“Here is my {if cast.elder.sex == :female { "mother" } else { "father" }}'s "
-        "{story.keepsake(cast.elder.trade)}, and every letter that {cast.sibling.given} sent us, "
-        "and a photograph of a face that I had forgotten. So we began as "
-        "{names.capitalized(cast.elder.surname.original())}! Thank you for finding us.”"
-      </p>
+      <p class="handwritten">"“{story.thanks(family)}”"</p>
       <Seals/>
       <div class="onward">
         if desk.next_number is some(next) {

@@ -15,11 +15,12 @@ const pleas: List<Text> = [
 pub view Letters() {
   // All the claimants have the heir's given name.
   heir = desk.puzzle.people.line(inquiry.heirs_letter.head()) else return
+  kin = if desk.room == :back { "the heir" } else { "the owner's child" }
 
   <hgroup>
     <h2>"Four people claim the suitcase"</h2>
     <p>
-      "None of them is lying, but only one is the owner's child. "
+      "None of them is lying, but only one is {kin}. "
       if desk.game.has_line_for(heir.given) {
         "Pin a signature to your chain."
       } else {

@@ -1,6 +1,7 @@
 // The drawing of the suitcase with its lid up.
-import ../rules/household { Cast, Household }
+import ../rules/household { Household }
 import ../rules/names { Sex }
+import ../rules/story
 
 pub view OpenSuitcase(family: Household) {
   <svg
@@ -9,9 +10,9 @@ pub view OpenSuitcase(family: Household) {
     aria-label="The open suitcase, with a family photograph, a blanket and a bundle of letters"
   >
     <ellipse cx="300" cy="442" rx="290" ry="14" fill="#3a2410" opacity="0.22"/>
-    <Lid cast={family.cast}/>
+    <Lid family={family}/>
     <path d="M62 266H538L574 366H26z" fill="#2f403c" stroke="#74421e" stroke-width="14"/>
-    <Belongings sender={family.cast.sibling.given}/>
+    <Belongings sender={story.letter_writer(family).given}/>
     <path d="M19 362H581v58a20 20 0 0 1-20 20H39a20 20 0 0 1-20-20z" fill="#8a5128"/>
     <path d="M110 362v78M490 362v78" stroke="#4c2911" stroke-width="32"/>
     <path d="M240 386C240 434 360 434 360 386" fill="none" stroke="#42230e" stroke-width="15"/>
@@ -20,7 +21,9 @@ pub view OpenSuitcase(family: Household) {
 }
 
 // Inside the lid is the whole surname, as it was before any clerk copied it.
-view Lid(cast: Cast) {
+view Lid(family: Household) {
+  cast = family.cast
+
   <defs>
     <pattern id="lining" width="16" height="16" patternUnits="userSpaceOnUse">
       <rect width="16" height="16" fill="#56706a"/>
@@ -30,7 +33,7 @@ view Lid(cast: Cast) {
   <g class="lid">
     <rect x="54" y="6" width="492" height="262" rx="28" fill="#74421e"/>
     <rect x="70" y="22" width="460" height="230" rx="12" fill="url(#lining)"/>
-    <g transform="translate(195 136) rotate(-5)"><Photograph cast={cast}/></g>
+    <g transform="translate(195 136) rotate(-5)"><Photograph family={family}/></g>
     <rect x="322" y="100" width="190" height="72" rx="3" fill="#f3e6c4"/>
     <path d="M327 105h180v62H327z" fill="none" stroke="#a8352a" stroke-dasharray="4 3"/>
     <text x="417" y="129" font-size="18">{cast.elder.given}</text>
@@ -54,14 +57,18 @@ view Belongings(sender: Str) {
   </g>
 }
 
-view Photograph(cast: Cast) {
+// The heir as a child, between their parents.
+view Photograph(family: Household) {
+  cast = family.cast
+  parent = cast.get(family.life.parent)
+
   <rect class="print" x="-100" y="-98" width="200" height="196" fill="#f7efdb"/>
   <rect x="-90" y="-88" width="180" height="156" fill="#b99c70"/>
   <ellipse cy="-10" rx="84" ry="72" fill="#d6bf95"/>
-  <g transform="translate(-38 68)" fill="#4d3822"><Silhouette sex={cast.elder.sex}/></g>
+  <g transform="translate(-38 68)" fill="#4d3822"><Silhouette sex={parent.sex}/></g>
   <g transform="translate(38 68)" fill="#5f472c"><Silhouette sex={cast.spouse.sex}/></g>
   <g transform="translate(0 68) scale(0.56)" fill="#8c6f47"><Silhouette sex={cast.child.sex}/></g>
-  <text y="88" font-size="15">"{cast.elder.given}, {cast.child.given}, {cast.spouse.given}"</text>
+  <text y="88" font-size="15">"{parent.given}, {cast.child.given}, {cast.spouse.given}"</text>
 }
 
 // A head and shoulders that stand on the origin.
