@@ -15,7 +15,7 @@
 }
 
 /* Each height cuts a row in half, to show that there are more. */
-.front { max-height: min(16.7rem, 26dvh) }
+.front { max-height: min(16.7rem, 27dvh) }
 .back { max-height: min(9.5rem, 20dvh) }
 
 .case {

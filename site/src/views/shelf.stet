@@ -44,7 +44,7 @@ pub view Shelf(on.close) {
     <Racks room={:front} false_wins={@false_wins} on.choose={on.close()}/>
     <hgroup>
       <h3>"The back room"</h3>
-      <p>"These are harder. Lives vary, some remarks are vague, and no letter stands out."</p>
+      <p>"Harder cases: lives vary, some remarks are vague, and no letter stands out."</p>
     </hgroup>
     <Racks room={:back} false_wins={@false_wins} on.choose={on.close()}/>
     <footer>
