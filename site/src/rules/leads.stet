@@ -1,5 +1,5 @@
 // The remark beside an entry, which says in a roundabout way when its people next turn up.
-import ./atlas
+import ./atlas { Page }
 import ./household { Household, Stage, Stop }
 
 // The almanac's memorable years.
@@ -54,6 +54,15 @@ pub fn lead_from(home: Household, stop: Stop) -> Lead? {
   claim if home.stops.has(stop) and result is some(lead) {
     year = meant_year(lead, home, stop)
     stop.page.year < year and year + (if lead.is_vague { 1 } else { 0 }) <= atlas.last_year
+  }
+
+  // Nor does one give a year whose page would then count as wasted.
+  claim if (result, home.stop_after(stop)) is (some(lead), some(next)) {
+    year = meant_year(lead, home, stop)
+    every page: Page {
+      is_given = page.year == year or (lead.is_vague and page.year == year + 1)
+      if is_given and page.town == next.page.town { home.may_be_on(page) }
+    }
   }
 
   next = try home.stop_after(stop)

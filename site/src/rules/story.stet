@@ -93,6 +93,16 @@ pub table Seal | title: Str {
 }
 
 pub fn Seal.is_earned(self, game: Inquiry) -> Bool {
+  // A request is wasted unless it's for the town and a year that one of the family's entries has.
+  claim if self == :thrift {
+    result == every page in game.pages {
+      any stop in game.people.households[inquiry.family].stops {
+        page.town == stop.page.town
+          and (page.year == stop.page.year or stop.other_year == page.year)
+      }
+    }
+  }
+
   match self {
     // A page that has the family isn't wasted, even if the chain passes it by. Nor is the other
     // page of a vague remark.
