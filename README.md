@@ -4,7 +4,7 @@ A family-history puzzle. A suitcase has three torn labels and half a surname, an
 that it's theirs. Trace its family through the archives of five invented countries, and find the heir.
 
 1. **Request a page** on the map. The labels and the clerks' remarks tell you the town and the year.
-   You have ten requests, and seven are enough.
+   You have ten requests, and seven are enough, or nine in the back room.
 2. **Find the family** among its namesakes, by ages, trades and companions.
 3. **Choose a name, and pin it** to your chain. The whole entry comes with it, so if a blot leaves one
    line unproven, try a companion's. The last pin is the heir's letter.
@@ -12,7 +12,8 @@ that it's theirs. Trace its family through the archives of five invented countri
 There are 260 numbered suitcases, and the browser keeps your progress on each. Pins and hints are
 free, but the ending gives a seal each for no wasted request, no refused pin and no hint. An
 unproven pin loses no seal, since the namesake may be on a page that you haven't seen. A request is
-wasted only if the family isn't on its page, so you may leave a record out of your chain.
+wasted only if the family isn't on its page and none of the family's remarks gives it, so you may leave
+a record out of your chain.
 
 Only two lines with the same given name can be pinned. Any other pair can be compared at no cost, and
 the page then says either that the chain has no line for the new name, or to choose two lines with one
@@ -56,13 +57,13 @@ lowest number there that hasn't been returned. "Take down the next suitcase" sta
 ## Other rules and limits
 
 - **Shortcuts are allowed.** Any sound link counts, so a player who guesses the towns and years can win
-  any case from two or three pages. In 43 cases, such as No. 3, a shortcut can lead to a remark that
-  goes by the child's age, which only a skipped record shows.
+  any case from two or three pages. In 51 cases, such as No. 3, a shortcut can lead to a remark that
+  goes by an age which only a skipped record shows.
 - **Any two spellings of one surname agree,** though no clerk changes one back. So in No. 2, a rival
   who signs Yelshauk is unproven and not refused, when the heir was already Yelshouc. No stranger is
   accepted because of that.
 - **An edited save may gain a seal,** by hiding a wasted page, a refused pin or a hint. It may also
-  make "Take down the next suitcase" pass over one that wasn't won.
+  make "Take down the next suitcase" or "Try the back room" pass over one that wasn't won.
 - **A hint may be lost** if it's taken just as another tab changes the suitcase. It still costs the
   old suitcase its seal.
 
@@ -74,13 +75,15 @@ Each proof is about calls that return. None says that the code can't panic or lo
 - Proved: each name, birth year, trade and companion that's taken from a record is true of its
   person. Nobody is in two towns in a year, is entered before they're born, or marries under age. A
   household may first turn up in any town, but after that it reaches another country only by its port.
-  A page has all the entries of its town and year, and no others. The year behind a remark is that of
-  the household's next entry.
+  A page has all the entries of its town and year, and no others. A household's entries follow one of
+  the three lives, with none skipped, and each life has seven records and three moves.
+- Proved: the year behind a plain remark is that of the household's next entry. A vague one has two
+  years running, of which that's one, and both are after the entry's own and within the books.
 - Only tested: that a line gives every detail that isn't blotted, that a page lists each entry once and
-  by date, and the remarks' wording.
+  by date, the remarks' wording, and the ledger's relations.
 
 **Spellings change only by the listed clerks' habits.** A clerk copies a surname from its bearer's
-last papers, so changes add up, and a child inherits them. Given names never change, and nor does
+last papers, so changes add up, and a child inherits those of the parent who has the family's name. Given names never change, and nor does
 marriage change a surname.
 - Proved: every surname in the books is what that page's clerk makes of the spelling before. A letter
   is signed as the last clerk left the name, and the tag has the first half of the original.
@@ -104,7 +107,7 @@ marriage change a surname.
 - Proved: such a pair gets no verdict and costs no seal. No sound link is such a pair. Any other pair
   that leads from an unfinished chain to a new record that the player holds gets the judge's verdict.
 - Proved: the chain counts as having a line for a name exactly when a pinned record has one.
-- Only tested: that no pair of lines on the family's next record costs a seal, in all 200 cases, and
+- Only tested: that no pair of lines on the family's next record costs a seal, in all 260 cases, and
   what the comparison and Letters say. The comparison's words are chosen from the chain and the two
   given names alone, so they can't tell whether the entry is the family's.
 
@@ -113,13 +116,27 @@ marriage change a surname.
   that wins and the heir's letter is among the claimants'. It's proved that no case gets past this
   check, that no game has more pages than the allowance, and that a page that's already held is free.
 - Only tested: that dealing ends, and that a player who goes only by the clues wins in seven requests
-  with no guess. Both are tested for all 200 cases.
+  with no guess. In the back room that player wins within nine, with all three seals, whichever year
+  they try first. Both are tested for all 260 cases.
+
+**Neither year of a vague remark is wasted.**
+- Proved: the seal for thrift is kept exactly when each page that was requested has the family, or is
+  the other page of one of its vague remarks. Every year behind a remark is such a page's.
+- Only tested, in all sixty: that just two of the family's remarks are vague, how often the earlier
+  year is true, that the other page has a namesake whom the earlier records rule out, and the share of
+  each life and of vague remarks among the families and the strangers.
+
+**No letter stands out in the back room.**
+- Checked on every deal, and tested again in all sixty, along with only the heir's being pinned.
+- Proved: in letters that pass the check, the given name is the same, no detail of one is rarer than
+  another's, and no two agree on all four.
 
 **A number always means the same case.** A save holds only that number and the player's moves.
-- Only tested: all 200 cases match site/src/rules/catalog.txt, which has a checksum of each one's
-  people, entries and letters. Don't rewrite that file to get a change through, since players would
-  lose their chains. That test runs natively, and page tests open won games of Nos. 1, 2 and 200 in
-  JavaScript. To check them all there, run `stet test --js site/src/rules/catalog.tests`.
+- Only tested: all 260 cases match site/src/rules/catalog.txt, which has a checksum of each one's
+  people, entries, vague years and letters. Don't rewrite that file to get a change through, since
+  players would lose their chains. Another checksum keeps the words of the first 200's remarks, labels
+  and stories. Those tests run natively, and page tests open won games from both rooms in JavaScript.
+  To check them all there, run `stet test --js site/src/rules/catalog.tests`.
 
 **A save is judged, by playing its moves again.** A move that the rules refuse is dropped, with no
 message. A seal that the save has lost stays lost.
@@ -142,17 +159,20 @@ follows the family's life from the latest record, takes a shortcut if the reques
 one, and says so if the game can't be won.
 - Proved: the link behind a hint goes from the chain to a new record, which the player holds or can
   still request.
-- Only tested, for every set of records that a chain can have in all 200 cases: that doing what a hint
+- Only tested, for every set of records that a chain can have in all 260 cases: that doing what a hint
   says adds a link, that with up to three requests left the hints win whenever anyone could, and that
   only a wrong page loses the seal for thrift. Each case's story is compared with its records.
 
 Nothing that the page draws is proved. Page tests play suitcase No. 1 to its end, with mistakes,
-hints, shortcuts, reloads and a second tab, and check each screen on a phone's width.
+hints, shortcuts, reloads and a second tab, and check each screen on a phone's width. They also play
+Nos. 201 to 203. A ledger has room for 25 lines, and a test chooses each line of the longest page in any
+case, which has 18.
 
 ## The code
 
 - site/src/rules/ has the rules, with no state or views. Start at household, records, evidence and
-  inquiry. deal makes a case, with lives, namesakes and crowd. readings is only for the proofs.
+  inquiry. deal makes a case, with lives, namesakes, claimants, vagueness and crowd. readings is only
+  for the proofs.
 - site/src/desk.stet has the state, and site/src/views/ has the views, each with its styles.
 
 Of Stet's parts, the page uses the look, tabs, dialog, icons, data_table (the ledgers and the clerks)
@@ -161,4 +181,5 @@ and zoomable (the chart). It leaves these:
 - panes, since the board has to go below the folder on a narrow screen, and needs no resizing
 - toasts, since a verdict has to stay beside its two records for as long as it's being read, and the
   message about a save has to stay until the next one without covering a phone's controls
+- tabs on the shelves, since both rooms are meant to be in view at once
 - tooltips and menus, since every control shows its label, and the short lists are plain selects
