@@ -83,8 +83,8 @@ Each proof is about calls that return. None says that the code can't panic or lo
   by date, the remarks' wording, and the ledger's relations.
 
 **Spellings change only by the listed clerks' habits.** A clerk copies a surname from its bearer's
-last papers, so changes add up, and a child inherits those of the parent who has the family's name. Given names never change, and nor does
-marriage change a surname.
+last papers, so changes add up, and a child inherits those of the parent who has the family's name.
+Given names never change, and nor does marriage change a surname.
 - Proved: every surname in the books is what that page's clerk makes of the spelling before. A letter
   is signed as the last clerk left the name, and the tag has the first half of the original.
 - Only tested: that the Clerks screen lists those same habits.
@@ -121,7 +121,8 @@ marriage change a surname.
 
 **Neither year of a vague remark is wasted.**
 - Proved: the seal for thrift is kept exactly when each page that was requested has the family, or is
-  the other page of one of its vague remarks. Every year behind a remark is such a page's.
+  the other page of one of its vague remarks. In the next entry's town, each year behind one of the
+  family's remarks gives such a page.
 - Only tested, in all sixty: that just two of the family's remarks are vague, how often the earlier
   year is true, that the other page has a namesake whom the earlier records rule out, and the share of
   each life and of vague remarks among the families and the strangers.
@@ -129,7 +130,7 @@ marriage change a surname.
 **No letter stands out in the back room.**
 - Checked on every deal, and tested again in all sixty, along with only the heir's being pinned.
 - Proved: in letters that pass the check, the given name is the same, no detail of one is rarer than
-  another's, and no two agree on all four.
+  another's, and no two agree on all four. Comparing one detail of two letters is only tested.
 
 **A number always means the same case.** A save holds only that number and the player's moves.
 - Only tested: all 260 cases match site/src/rules/catalog.txt, which has a checksum of each one's
