@@ -34,6 +34,34 @@ It's written in Stet, whose pages are experimental. It has been tried only in Ch
     stet prove
     stet release        # writes the site to site/dist
 
+## A question for the owner
+
+**May a pin hold on the strength of a pencil mark?** The pencil's ticket says that a pencilled detail
+counts as if the clerk had written it. SPEC.md accepts a link only when its records share enough
+details to exclude every namesake, and a mark comes from a third record. The two clash where only the
+mark excludes the last namesakes, as from Bruno in Fontaube, 1886 to Bruno in Montaubry, 1890 in No. 1.
+SPEC.md's rule is kept there, so that pin stays unproven. Allowing it later would cost no save
+anything, but taking it back would break chains. Hints would have to learn such pins too, since they
+would open new shortcuts in Nos. 16 and 258.
+
+## The pencil
+
+Where a blot hides an age or a trade in a pinned record, and another record in the chain gives it for
+the same person, it's pencilled in grey beside the blot: on the page, on the board and in the
+comparison. An age is worked out for the blotted line's own year. A screen reader hears "blotted out,
+pencilled hatter".
+
+- **Any record in the chain may give it,** earlier or later, including the suitcase and the heir's
+  letter. Being named as a companion gives nothing. Other blots stay bare, as do all those in records
+  that aren't pinned, and a child's dash for a trade isn't a blot.
+- **Marks follow from the chain,** and aren't saved. They use no request, and aren't hints.
+- **In a comparison, a mark counts as if the clerk had written it.** It's among the reasons, it lowers
+  the count of namesakes, and it gets a pin refused if the new line differs, which loses the seal.
+- **But no pin rests on a mark.** One that would hold only because of it is unproven, and the page says
+  why. So the thread on the board lists only what the two records share in ink.
+- **A verdict's reasons go by the marks that were there before the pin,** though a pin that holds may
+  add one to either line at once.
+
 ## The back room
 
 Nos. 201 to 260 are harder. They're open from the start, on the shelves, and are saved, judged and set
