@@ -1,7 +1,9 @@
 // A player's progress on one suitcase: the pages they've asked for, and the chain they've pinned.
 import ./atlas { Page }
 import ./evidence { Link, Verdict }
+import ./pencil
 import ./population { Mention, Population, Record }
+import ./records { Line }
 import ./save { Save }
 
 pub const allowance = 10
@@ -182,7 +184,14 @@ pub fn Inquiry.note_hint(edit self) { @was_helped = true }
 // The chain in the order of the family's life, whatever order it was pinned in.
 pub fn Inquiry.chain(self) -> List<Link> { @links.sorted_by(link => link.to.record.paper.order()) }
 
-pub fn Inquiry.records(self) -> List<Record> { [suitcase] + @chain().map(link => link.to.record) }
+pub fn Inquiry.records(self) -> List<Record> {
+  claim every record: Record { result.has(record) == @is_pinned(record) }
+
+  [suitcase] + @chain().map(link => link.to.record)
+}
+
+// A line as the player sees it, with any pencil mark.
+pub fn Inquiry.line(self, mention: Mention) -> Line? { pencil.marked(@people, @records(), mention) }
 
 pub fn Inquiry.mentions(self) -> List<Mention> { @records().flat_map(record => record.mentions()) }
 
