@@ -16,6 +16,7 @@
   --ink: #2c2219;
   --faded-ink: #6a5942;
   --blue-ink: #223761;
+  --pencil: #5b5b5e;
   --red: #9c2f24;
   --green: #2c6440;
   --brass: #e0bc6c;

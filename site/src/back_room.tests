@@ -1,9 +1,7 @@
 // Playing Nos. 201, 202 and 203 on the page.
-import json
 import test_tabs { BrowserTab, css }
-import ./playing { allowance, open_with, pick_line, pin_line, request, save_with_wins }
+import ./playing { allowance, open_at, open_with, pick_line, pin_line, request, save_with_wins }
 import ./rules/atlas { Page }
-import ./rules/case
 import ./rules/deal
 import ./rules/household
 
@@ -47,13 +45,6 @@ fn trace_steps(tab: BrowserTab, steps: [Step], is_wrong_first: Bool = false) {
 fn pin_letter(tab: BrowserTab, position: Int) {
   tab.click(css(".letter:nth-child({position}) button"))
   tab.click("Pin them together")
-}
-
-// Opens a suitcase whose first records are pinned already.
-fn open_at(number: Int, pinned: Size) -> BrowserTab {
-  puzzle = deal.deal(number)
-  game = json.encode(case.follow(puzzle.people, puzzle.true_chain[..pinned]).saved())
-  open_with("\{\"number\": {number}, \"games\": [[{number}, {game}]]}")
 }
 
 test "No. 201 is won with every seal, whichever year is tried first" {

@@ -21,6 +21,13 @@ pub fn save_with_wins(on_desk: Int, returned: [Int]) -> Text {
   "\{\"number\": {on_desk}, \"games\": [{games.join(", ")}]}"
 }
 
+// Opens a suitcase whose first records are pinned already.
+pub fn open_at(number: Int, pinned: Size) -> BrowserTab {
+  puzzle = deal.deal(number)
+  game = json.encode(case.follow(puzzle.people, puzzle.true_chain[..pinned]).saved())
+  open_with("\{\"number\": {number}, \"games\": [[{number}, {game}]]}")
+}
+
 pub fn fill_slip(tab: BrowserTab, town: Str, year: Str) {
   tab.click("Map")
   tab.type("Town", town)

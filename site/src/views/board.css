@@ -41,7 +41,7 @@ li:not(.gap, .note)::before {
 
 .index-card { padding: 0.45rem 0.6rem 0.5rem 1.6rem; rotate: -0.7deg }
 li:nth-child(even) .index-card { rotate: 0.7deg }
-h3 { font-size: 1.05rem; line-height: 1.2 }
+h3 { width: fit-content; font-size: 1.05rem; line-height: 1.2 }
 
 .person {
   display: flex;

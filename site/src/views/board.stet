@@ -50,7 +50,7 @@ view Knot(link: Link, above: Record) {
 
 view Card(record: Record) {
   people = desk.puzzle.people
-  lines = record.mentions().filter_map(mention => people.line(mention))
+  lines = record.mentions().filter_map(mention => desk.game.line(mention))
 
   <div class="index-card">
     <p class="kicker">{wording.kind(record.paper)}</p>

@@ -101,7 +101,7 @@ fn caption(mention: Mention) -> Text {
 }
 
 view Side(title: Str, shown: Mention, choices: [Mention], is_fixed: Bool, on.choose: Mention) {
-  line = desk.puzzle.people.line(shown) else return
+  line = desk.game.line(shown) else return
 
   <div class="index-card">
     <label>

@@ -6,6 +6,17 @@
   fill: var(--blue-ink);
 }
 
+/* Where a phone has no room beside the blot, the mark goes under it. */
+.pencilled { display: inline-flex; flex-wrap: wrap; align-items: baseline; column-gap: 0.25em }
+.pencilled .blot { align-self: center }
+
+@media (max-width: 40rem) {
+  .pencilled .blot { width: 1.4em }
+}
+
+/* Upright grey print, where a clerk's hand is slanted and blue. */
+.pencil { font: 500 0.9em system-ui, sans-serif; color: var(--pencil) }
+
 .letters-written {
   padding: 0 0.3em;
   border-radius: 3px;

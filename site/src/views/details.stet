@@ -18,18 +18,33 @@ pub view Name(mention: Mention, line: Line) {
 }
 
 pub view AgeOf(line: Line) {
-  if line.age is some(age) { "{age}" } else { <InkBlot/> }
+  match line.age {
+    some(age) => if line.blot is some(:age) { <Pencilled mark="{age}"/> } else { "{age}" }
+    none => <InkBlot/>
+  }
 }
 
 pub view TradeOf(line: Line) {
   match line.trade {
-    some(trade) => "{trade.name}"
+    some(trade) => if line.blot is some(:trade) {
+      <Pencilled mark={trade.name}/>
+    } else {
+      "{trade.name}"
+    }
     none => if line.is_too_young_to_work() { "—" } else { <InkBlot/> }
   }
 }
 
-view InkBlot() {
-  <svg class="blot" viewBox="0 0 40 20" role="img" aria-label="blotted out">
+// A screen reader hears the mark as part of the blot's label, and so only once.
+view Pencilled(mark: Str) {
+  <span class="pencilled">
+    <InkBlot label="blotted out, pencilled {mark}"/>
+    <span class="pencil" aria-hidden="true">{mark}</span>
+  </span>
+}
+
+view InkBlot(label: Str = "blotted out") {
+  <svg class="blot" viewBox="0 0 40 20" role="img" aria-label={label}>
     <path d="M5 9C2 3 11 2 14 5c3-6 9-4 10-1 7-3 12 2 8 6 5 5-3 9-8 6-3 5-9 3-10 0-6 3-14-3-9-7z"/>
     <circle cx="37" cy="4" r="1.6"/>
     <circle cx="2" cy="17" r="1.2"/>

@@ -76,6 +76,7 @@ header {
   .ledger { padding: 0.6rem 0.3rem 0.6rem 0.4rem; border-left-width: 0.3rem }
   .ledger td, .lines :global(th) { padding-inline: 0.25rem }
   .ledger td { font-size: 1rem }
-  .ledger td.remark { width: auto; padding-bottom: 0.4rem }
+  /* A remark asks for no width, which leaves the spare room for a pencil mark. */
+  .ledger td.remark { width: auto; max-width: 0; padding-bottom: 0.4rem }
   .line :is(.date, .remark), .lines :global(th:is(:first-child, :last-child)) { display: none }
 }

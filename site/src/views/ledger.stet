@@ -37,7 +37,7 @@ pub view Ledger(page: Page) {
 // that, and gets the remark in a row below them.
 view LedgerLine(mention: Mention) {
   record = mention.record
-  line = desk.puzzle.people.line(mention) else return
+  line = desk.game.line(mention) else return
   stop = desk.puzzle.people.stop(record) else return
   home = desk.puzzle.people.households[record.household]
   party = record.mentions()
