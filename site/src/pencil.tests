@@ -68,6 +68,71 @@ test "in No. 202, Ada's trade waits for a record that gives it, whether later or
   expect heard(tab, [1, 7]) == ["blotted out", "blotted out, pencilled brewer"]
 }
 
+fn stamp(tab: BrowserTab) -> List<Text> { tab.texts(css("dialog .rubber-stamp")) }
+
+fn compare(tab: BrowserTab, line: Int, in_chain: Str) {
+  pick_line(tab, line)
+  tab.type("In your chain", in_chain)
+  tab.click("Pin them together")
+}
+
+test "a pencilled trade gets a stranger refused, which loses the seal for care" {
+  set_time_limit(180s)
+  tab = open_at(1, 3)
+  tab.resize(360, 740)
+  request(tab, "Marisola", 1891)
+  compare(tab, 5, "Bruno · Fontaube, 1886")
+  expect tab.texts(css("dialog h3")) == ["Bruno Brannowiets", "Bruno Branoweetz"]
+  expect tab.texts(css("dialog .index-card:first-child .blot + .pencil")) == ["hatter"]
+  expect_room(tab, "dialog .index-card", "h3, dt")
+  expect stamp(tab) == ["Refused"]
+  expect tab.texts(css(".differs")) == ["One is a hatter, and the other a tailor."]
+  tab.click("Close")
+  pin_line(tab, 2)
+  tab.click("Follow the lead")
+  trace_family(tab, from: 4)
+  return_to_heir(tab)
+  expect tab.texts(css(".earned .title")) == ["No request wasted", "No hint taken"]
+}
+
+test "in No. 201, a pin from a pencilled line holds as it did, and has the mark as a reason" {
+  set_time_limit(120s)
+  tab = open_at(201, 5)
+  tab.click("Pages")
+  expect tab.texts(css(".ledger h2")) == ["Thrumley, 1894"] and on_page(tab) == ["cooper"]
+  request(tab, "Marisola", 1900)
+  compare(tab, 1, "Anton · Thrumley, 1894")
+  expect stamp(tab) == ["Pinned"] and tab.texts(css(".agrees")).has("Both are coopers.")
+  tab.reload()
+  expect tab.texts(css(".knot")).last() == "Anton: born 1863, with Clara, with Felix"
+}
+
+test "a pin that would rest on a mark is unproven, and the page says why" {
+  set_time_limit(120s)
+  tab = open_at(1, 2)
+  request(tab, "Montaubry", 1890)
+  compare(tab, 10, "Bruno · Fontaube, 1886")
+  expect stamp(tab) == ["Unproven"] and tab.texts(css(".agrees")).has("Both are hatters.")
+  expect tab.texts(css(".summary")) == [
+    "A pin can't rest on pencil, and what they share in ink also fits 2 namesakes. "
+      + "Try a companion's line, or another record.",
+  ]
+  expect tab.count(css(".pinned-name")) == 0
+}
+
+test "a mark that a pin brings is shown at once, but isn't among that pin's reasons" {
+  set_time_limit(120s)
+  tab = open_with(`{"number": 219}`)
+  request(tab, "Kirkallow", 1888)
+  pin_line(tab, 9)
+  tab.click("Close")
+  request(tab, "Dunmarrow", 1891)
+  expect tab.count(css(".board .blot")) == 1 and on_board(tab).is_empty()
+  compare(tab, 4, "Gregor · Kirkallow, 1888")
+  expect stamp(tab) == ["Pinned"] and tab.count(css("dialog .pencil")) == 1
+  expect tab.texts(css(".says_nothing")) == ["An age is blotted out."]
+}
+
 // Each mark is within its holder, and clear of its blot and of the other writing.
 fn expect_room(tab: BrowserTab, holder: Str, writing: Str) {
   expect not tab.overflows_horizontally(css("html, {holder}"))

@@ -8,7 +8,11 @@ pub data Link { from: Mention, to: Mention }
 
 pub Link is Json
 
-pub type Verdict = accepted | contradicted | inconclusive(namesakes: Int)
+pub type Verdict =
+  | accepted
+  | contradicted
+  | inconclusive(namesakes: Int)
+  | rests_on_pencil(namesakes: Int)  // Only a pencil mark excludes them.
 
 pub fn shared_facts(a: Line, b: Line) -> List<Fact> {
   claim every fact: Fact {

@@ -166,14 +166,14 @@ pub fn Inquiry.pin(edit self, link: Link) -> Verdict? {
   claim if @people.line(link.from)?.given != @people.line(link.to)?.given {
     result is none and @has_blundered == old @has_blundered
   } else if is_in_reach and is_needed {
-    result == evidence.judge(@people, link)
+    result == pencil.judge(@people, old @records(), link)
   }
 
   if not @is_pinned(link.from.record) or not @can_read(link.to.record) { return none }
   if @is_pinned(link.to.record) or @is_solved() { return none }
   proof evidence.sound_links_keep_the_name(@people, link)
   if @people.line(link.from)?.given != @people.line(link.to)?.given { return none }
-  verdict = try evidence.judge(@people, link)
+  verdict = try pencil.judge(@people, @records(), link)
   if verdict == :accepted { @links.push(link) }
   if verdict == :contradicted { @has_blundered = true }
   verdict
