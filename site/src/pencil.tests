@@ -168,3 +168,12 @@ test "the longest names and trades fit a phone with their marks" {
   expect_room(tab, ".ledger :has(table)", ".name, .standing, .age, .remark")
   expect_room(tab, ".board .index-card", "h3, .person > :first-child")
 }
+
+test "Help explains the pencil" {
+  tab = open_tab("/")
+  tab.click("Help")
+  expect tab.texts(css(".help p")).filter(text => text.contains("pencil")) == [
+    "A blotted age or trade that your chain gives elsewhere is pencilled in grey, and can rule out "
+      + "a stranger, though only ink proves a pin.",
+  ]
+}

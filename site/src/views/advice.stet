@@ -44,6 +44,10 @@ pub view Help(on.close) {
       "In these countries, an age is the one that's reached in that year, a trade is for life, and "
       "nobody takes a new name on marrying."
     </p>
+    <p class="customs">
+      "A blotted age or trade that your chain gives elsewhere is pencilled in grey, and can rule out "
+      "a stranger, though only ink proves a pin."
+    </p>
     if @given_hint is some(text) { <p id="hint" class="handwritten" tabindex="-1">{text}</p> }
     <footer>
       if not desk.game.is_solved() {
