@@ -31,6 +31,7 @@ pub fn marked(people: Population, chain: [Record], mention: Mention) -> Line? {
     (some(ink), some(line)) => line == Line { ..ink, age: line.age, trade: line.trade }
       and (ink.blot is some(:age) or line.age == ink.age)
       and (ink.blot is some(:trade) or line.trade == ink.trade)
+      and every fact in ink.facts() { line.facts().has(fact) }
     (none, none) => true
     else => false
   }
@@ -77,10 +78,10 @@ pub fn judge(people: Population, chain: [Record], link: Link) -> Verdict? {
     else => result is none
   }
 
-  verdict = try evidence.judge(people, link)
-  :inconclusive(in_ink) = verdict else return verdict
   (from, to) = (try marked(people, chain, link.from), try people.line(link.to))
+  verdict = try evidence.judge(people, link)
   if evidence.contradict(from, to) { return :contradicted }
+  :inconclusive(in_ink) = verdict else return verdict
   namesakes =
     people.all_who_fit(evidence.shared_facts(from, to)).count(id => id != link.from.person())
   if namesakes == 0 { :rests_on_pencil(in_ink) } else { :inconclusive(namesakes) }

@@ -34,8 +34,8 @@ pub view Ruling(link: Link, verdict: Verdict) {
 }
 
 table stamp(verdict: Verdict) -> Str {
-  :accepted        => "Pinned"
-  :contradicted    => "Refused"
+  :accepted                               => "Pinned"
+  :contradicted                           => "Refused"
   :inconclusive(_) or :rests_on_pencil(_) => "Unproven"
 }
 
