@@ -49,7 +49,7 @@ would open new shortcuts in Nos. 16 and 258.
 Where a blot hides an age or a trade in a pinned record, and another record in the chain gives it for
 the same person, it's pencilled in grey beside the blot: on the page, on the board and in the
 comparison. An age is worked out for the blotted line's own year. A screen reader hears "blotted out,
-pencilled hatter".
+pencilled hatter". On a phone the blot is drawn smaller, and a mark with no room beside it goes under it.
 
 - **Any record in the chain may give it,** earlier or later, including the suitcase and the heir's
   letter. Being named as a companion gives nothing. Other blots stay bare, as do all those in records
@@ -118,9 +118,9 @@ Given names never change, and nor does marriage change a surname.
 - Only tested: that the Clerks screen lists those same habits.
 
 **A link is accepted only when its records share enough details to exclude every namesake.**
-- Proved: a link is judged sound exactly when the facts that both lines give fit nobody else in the
-  population, on any page. Two different people are never linked, and two lines about one person are
-  never said to contradict each other.
+- Proved: a link is judged sound exactly when the facts that both lines give in ink fit nobody else in
+  the population, on any page. Two different people are never linked, and two lines about one person
+  are never said to contradict each other.
 - Proved: a line's facts are just those that can be read from its given name, spelling, age, trade and
   companions. A spelling tells only which surname it is. No run of clerks spells two surnames alike, or
   makes a name begin with a half surname that isn't its own. That rests on a list of all possible
@@ -130,6 +130,15 @@ Given names never change, and nor does marriage change a surname.
   or on a page that the player holds. No stranger's record gets in, and nobody wins without a page.
 - Only tested: which kinds of detail count as a contradiction, the number of namesakes in a verdict,
   and the sentences that explain it.
+
+**A pencil mark is true of its person, and tells nothing that the chain doesn't.**
+- Proved: a mark is true of its person, and a record in the chain gives it in ink for that same person.
+  Only a blotted detail of a pinned record gets one, and each does if the chain gives it.
+- Proved: a mark neither makes a pin hold nor stops one, and never gets the right person refused. Two
+  lines are said to disagree exactly when two of their facts do, in ink or in pencil.
+- Only tested, in all 260 cases: that the marks of any chain are those that a player would work out
+  from the given names on the board, and that a mark gets the reasons and the count of namesakes that
+  ink would, but for a pin that would rest on it.
 
 **Two different given names are never judged.**
 - Proved: such a pair gets no verdict and costs no seal. No sound link is such a pair. Any other pair
@@ -194,14 +203,14 @@ one, and says so if the game can't be won.
 
 Nothing that the page draws is proved. Page tests play suitcase No. 1 to its end, with mistakes,
 hints, shortcuts, reloads and a second tab, and check each screen on a phone's width. They also play
-Nos. 201 to 203. A ledger has room for 25 lines, and a test chooses each line of the longest page in any
-case, which has 18.
+Nos. 201 to 203, and read back the pencil marks, with their labels and their room on a phone. A ledger
+has room for 25 lines, and a test chooses each line of the longest page in any case, which has 18.
 
 ## The code
 
 - site/src/rules/ has the rules, with no state or views. Start at household, records, evidence and
-  inquiry. deal makes a case, with lives, namesakes, claimants, vagueness and crowd. readings is only
-  for the proofs.
+  inquiry. pencil has the marks. deal makes a case, with lives, namesakes, claimants, vagueness and
+  crowd. readings is only for the proofs.
 - site/src/desk.stet has the state, and site/src/views/ has the views, each with its styles.
 
 Of Stet's parts, the page uses the look, tabs, dialog, icons, data_table (the ledgers and the clerks)
