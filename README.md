@@ -97,18 +97,22 @@ lowest number there that hasn't been returned. "Take down the next suitcase" sta
 
 ## The rules, and how they're kept
 
-Each proof is about calls that return. None says that the code can't panic or loop.
+The proofs are about the rules alone. None covers what the page draws, or says that the code can't
+panic or loop. Below, a *line* is one person in one record, a *link* is a pin between two lines, and to
+*deal* a case is to make it from its number.
 
 **Every record comes from one consistent population.**
 - Proved: each name, birth year, trade and companion that's taken from a record is true of its
   person. Nobody is in two towns in a year, is entered before they're born, or marries under age. A
   household may first turn up in any town, but after that it reaches another country only by its port.
   A page has all the entries of its town and year, and no others. A household's entries follow one of
-  the three lives, with none skipped, and each life has seven records and three moves.
-- Proved: the year behind a plain remark is that of the household's next entry. A vague one has two
-  years running, of which that's one, and both are after the entry's own and within the books.
+  the three lives, with none skipped, though they may begin or end partway. A whole life has seven
+  records and three moves.
+- A remark gives the year of the household's next entry. Proved: it has the true year of the entry that
+  was found for it. A vague one also has the year before or after, and each year is still to come and
+  within the books. Finding the next entry, and wording the remark, are only tested.
 - Only tested: that a line gives every detail that isn't blotted, that a page lists each entry once and
-  by date, the remarks' wording, and the ledger's relations.
+  by date, and the ledger's words for people, such as "sister" and "groom".
 
 **Spellings change only by the listed clerks' habits.** A clerk copies a surname from its bearer's
 last papers, so changes add up, and a child inherits those of the parent who has the family's name.
@@ -118,14 +122,14 @@ Given names never change, and nor does marriage change a surname.
 - Only tested: that the Clerks screen lists those same habits.
 
 **A link is accepted only when its records share enough details to exclude every namesake.**
-- Proved: a link is judged sound exactly when the facts that both lines give in ink fit nobody else in
-  the population, on any page. Two different people are never linked, and two lines about one person
-  are never said to contradict each other.
+- Proved: a link is sound, and so can be accepted, exactly when the facts that both lines give in ink
+  fit nobody else in the population, on any page. Two different people are never linked, and a pin
+  between two lines about one person is never refused, though it may be unproven.
 - Proved: a line's facts are just those that can be read from its given name, spelling, age, trade and
   companions. A spelling tells only which surname it is. No run of clerks spells two surnames alike, or
   makes a name begin with a half surname that isn't its own. That rests on a list of all possible
   spellings, which every build checks, so a new name or habit that broke it would stop the build. (Each
-  half does belong to two look-alike surnames, and the judge allows for both.)
+  half does belong to two look-alike surnames, and a verdict allows for both.)
 - Proved: every link in a chain is sound, starts from the chain as it then was, and ends on a letter
   or on a page that the player holds. No stranger's record gets in, and nobody wins without a page.
 - Only tested: which kinds of detail count as a contradiction, the number of namesakes in a verdict,
@@ -134,40 +138,41 @@ Given names never change, and nor does marriage change a surname.
 **A pencil mark is true of its person, and tells nothing that the chain doesn't.**
 - Proved: a mark is true of its person, and a record in the chain gives it in ink for that same person.
   Only a blotted detail of a pinned record gets one, and each does if the chain gives it.
-- Proved: a mark neither makes a pin hold nor stops one, and never gets the right person refused. Two
-  lines are said to disagree exactly when two of their facts do, in ink or in pencil.
-- Only tested, in all 260 cases: that the marks of any chain are those that a player would work out
-  from the given names on the board, and that a mark gets the reasons and the count of namesakes that
-  ink would, but for a pin that would rest on it.
+- Proved: a mark neither makes a pin hold nor stops one, and never gets the right person refused. A
+  pin is refused exactly when its two lines contradict each other, in ink or in pencil.
+- Only tested, in all 260 cases: that the marks are taken from the player's own chain, and that a
+  player could work them out from the given names on the board. Also that a mark gets the same reasons
+  and count of namesakes as ink, except where the pin would rest on it.
 
 **Two different given names are never judged.**
 - Proved: such a pair gets no verdict and costs no seal. No sound link is such a pair. Any other pair
-  that leads from an unfinished chain to a new record that the player holds gets the judge's verdict.
-- Proved: the chain counts as having a line for a name exactly when a pinned record has one.
+  that leads from an unfinished chain to a new record that the player holds gets the usual verdict.
+- Proved: a given name counts as new to the chain exactly when no pinned record has a line for it.
 - Only tested: that no pair of lines on the family's next record costs a seal, in all 260 cases, and
   what the comparison and Letters say. The comparison's words are chosen from the chain and the two
   given names alone, so they can't tell whether the entry is the family's.
 
 **The true chain always fits within the allowance.**
 - Checked on every deal: a case is played through under the ordinary rules, and is dealt again unless
-  that wins and the heir's letter is among the claimants'. It's proved that no case gets past this
+  that wins and the heir's letter is among the claimants'. It's proved that every case has passed this
   check, that no game has more pages than the allowance, and that a page that's already held is free.
 - Only tested: that dealing ends, and that a player who goes only by the clues wins in seven requests
   with no guess. In the back room that player wins within nine, with all three seals, whichever year
   they try first. Both are tested for all 260 cases.
 
 **Neither year of a vague remark is wasted.**
-- Proved: the seal for thrift is kept exactly when each page that was requested has the family, or is
-  the other page of one of its vague remarks. In the next entry's town, each year behind one of the
-  family's remarks gives such a page.
+- Proved: "No request wasted" is earned exactly when each page that was requested has the family, or
+  is the other page of one of its vague remarks. So either year of such a remark is safe to request,
+  in the right town.
 - Only tested, in all sixty: that just two of the family's remarks are vague, how often the earlier
   year is true, that the other page has a namesake whom the earlier records rule out, and the share of
   each life and of vague remarks among the families and the strangers.
 
 **No letter stands out in the back room.**
 - Checked on every deal, and tested again in all sixty, along with only the heir's being pinned.
-- Proved: in letters that pass the check, the given name is the same, no detail of one is rarer than
-  another's, and no two agree on all four. Comparing one detail of two letters is only tested.
+- Proved: letters that pass the check have one given name, and no two agree on all of surname, age,
+  trade and spouse's name. On each of those, every letter agrees with equally many others. Telling
+  whether two letters agree on a detail is only tested.
 
 **A number always means the same case.** A save holds only that number and the player's moves.
 - Only tested: all 260 cases match site/src/rules/catalog.txt, which has a checksum of each one's
@@ -187,6 +192,7 @@ message. A seal that the save has lost stays lost.
 **A game that can be read is never lost because another can't be.** The old text is copied to
 `progress.unread` (or `progress.unread.2`, and so on) before anything is saved over it. While there's no
 room for the copy, play goes on unsaved. If a text has two good games for one suitcase, the later is kept.
+A text that isn't JSON, such as one that's cut short, is copied too, but none of its games is read.
 - Proved: once a damaged text has been split into its games, each suitcase that has a good one keeps
   one of its own.
 - Only tested: that splitting, the message, the copy, and that the page saves the good games again,
@@ -195,16 +201,16 @@ room for the copy, play goes on unsaved. If a text has two good games for one su
 **Hints and the ending suit any chain,** even one that skips records or was pinned out of order. A hint
 follows the family's life from the latest record, takes a shortcut if the requests that are left need
 one, and says so if the game can't be won.
-- Proved: the link behind a hint goes from the chain to a new record, which the player holds or can
-  still request.
+- Proved: the link that's chosen for a hint goes from the chain to a new record, which the player holds
+  or can still request.
 - Only tested, for every set of records that a chain can have in all 260 cases: that doing what a hint
   says adds a link, that with up to three requests left the hints win whenever anyone could, and that
-  only a wrong page loses the seal for thrift. Each case's story is compared with its records.
+  only a wrong page loses "No request wasted". Each case's story is compared with its records.
 
-Nothing that the page draws is proved. Page tests play suitcase No. 1 to its end, with mistakes,
-hints, shortcuts, reloads and a second tab, and check each screen on a phone's width. They also play
-Nos. 201 to 203, and read back the pencil marks, with their labels and their room on a phone. A ledger
-has room for 25 lines, and a test chooses each line of the longest page in any case, which has 18.
+Page tests play suitcase No. 1 to its end, with mistakes, hints, shortcuts, reloads and a second tab,
+and check each screen on a phone's width. They also play Nos. 201 to 203, and read back the pencil
+marks, with their labels and their room on a phone. A ledger has room for 25 lines, and a test chooses
+each line of the longest page in any case, which has 18.
 
 ## The code
 
