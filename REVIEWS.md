@@ -46,3 +46,40 @@ README.md names the first four. Each was seen, and could hurt a player.
 5. **Two tabs that save in the same instant can lose a move.** A script sent a different request from
    each, and only one was kept, with no message. The lost one cost no request. The browser has no lock
    on this storage, and a player is unlikely to be quick enough.
+
+## 2027-01-08, a second look (783fd58)
+
+**No bug found.** This review kept to what the one above didn't try.
+
+### What was tried
+
+- **All 260 cases played through the built page, in one tab.** Each began with none, or three to seven,
+  random requests, and then did just what each hint said. Every one reached the right heir, with no pin
+  refused, and the ending's buttons led through both rooms in order. No ledger had letters that its clerk
+  always replaces, and the writing on the tag, the labels and the lid fitted. The heap stayed under 8 MB.
+- **The release.** `stet release` passes, and No. 1 can be won in site/dist.
+- **Keyboard and touch.** Tab reaches the controls of all five screens, and the focus comes back from the
+  dialogs. Each town's marker, name and house choose that town, at six sizes. A double tap on a stranger
+  doesn't pin them, and a swipe over the chart scrolls the page.
+- **The browser.** Blocked storage, storage that fills and is then freed, storage cleared from another
+  tab, a frozen tab, Back to a page that had gone stale, quitting, a crash, and twelve odd saved texts.
+- **Other screens.** Dark mode, high contrast, widths from 320 to 1089, a phone on its side, and a
+  processor slowed six times, where no step took over 0.6 seconds.
+
+### For the owner to decide
+
+Each was seen, and README.md names none of them. The five above still stand.
+
+1. **A browser crash can undo the latest moves, even a win.** Win No. 1 at about six seconds a move,
+   wait ten seconds, and kill Chromium. It reopened with five requests left and four links to go, and no
+   message. Quitting normally lost nothing. `stet doc PAGES.saving` gives this as a limit of the storage
+   that the page uses.
+2. **A dismissed warning about saving doesn't come back.** With storage full, request a page, dismiss
+   "Your changes couldn't be saved on this device", and request another. There's no second warning, and
+   a reload loses both pages.
+3. **In high contrast, the shelves don't show progress.** With forced colors on, win No. 1, begin No. 2
+   and take down No. 4. Nos. 1 to 3 look alike, as do the three entries in the key. A screen reader's
+   labels are still right.
+4. **Small screens hide some details until they're scrolled to.** At 844 by 390, the comparison opens
+   with "Pin them together" in view, and both names and ages above the top. At a width of 320, pin
+   No. 140's first five records: Fontaube, 1888 becomes 46 pixels too wide, which cuts its trades in half.
