@@ -1,7 +1,7 @@
 // What the page says while moves can't be saved.
 import test_tabs { BrowserTab, css, open_tab, role }
 import ./desk { Screen }
-import ./playing { allowance, request, pin_line, return_to_heir, trace_family }
+import ./playing { allowance, pin_line, request, return_to_heir, trace_family }
 
 with test_tabs
 
@@ -11,7 +11,10 @@ fn dismiss_all(tab: BrowserTab) {
   while tab.count(role(:button, "Dismiss")) > 0 { tab.click("Dismiss") }
 }
 
-fn is_warned(tab: BrowserTab) -> Bool { tab.has_text(css("body"), warning) }
+// An open dialog hides the page behind it, so it has to say so itself.
+fn is_warned(tab: BrowserTab) -> Bool {
+  tab.has_text(css(if tab.is_visible(css("dialog")) { "dialog" } else { "body" }), warning)
+}
 
 // The message is in the window, and no control is under it or in it.
 fn expect_clear_warning(tab: BrowserTab, width: F64, height: F64) {
@@ -49,4 +52,75 @@ test "a game that's won with storage full is said to be unsaved on every screen,
   tab.click("Shelves")
   tab.click("No. 1, returned")
   expect tab.count(css(".earned")) == 3 and allowance(tab) == "3 requests left"
+}
+
+// Everything that's saved.
+type Move = request | pin | refused_pin | hint | take_down | start_again
+
+// A pin and a hint leave their dialogs open.
+fn make(tab: BrowserTab, move: Move) {
+  match move {
+    :request => request(tab, "Gullwick", 1900)
+    :pin => pin_line(tab, 5)
+    :refused_pin => pin_line(tab, 1)
+    :hint => for label in ["Help", "Take a hint"] { tab.click(label) }
+    :take_down => for label in ["Shelves", "No. 2, not begun"] { tab.click(label) }
+    :start_again => for label in ["Shelves", "Start No. 1 again", "Clear my desk"] {
+      tab.click(label)
+    }
+  }
+}
+
+test "whichever move isn't saved, the page and its dialogs say so until a later save has it" {
+  set_time_limit(180s)
+  move = each(Move.all)
+  (tab, with_room) = (open_tab("/"), open_tab("/", browser: "roomy"))
+  for either in [tab, with_room] { request(either, "Belancre", 1884) }
+  tab.set_storage_full(true)
+  for either in [tab, with_room] { make(either, move) }
+  dismiss_all(tab)
+  expect is_warned(tab) and not is_warned(with_room)
+  tab.press("escape")
+  for opener in ["Help", "Shelves"] {
+    expect is_warned(tab)
+    tab.click(opener)
+    expect is_warned(tab)
+    tab.press("escape")
+  }
+
+  // Having room again saves nothing by itself.
+  tab.set_storage_full(false)
+  expect is_warned(tab)
+  with_room.press("escape")
+  for either in [tab, with_room] { request(either, "Gullwick", 1901) }
+  expect not is_warned(tab)
+  expect tab.stored(:local, "progress") == (with_room.stored(:local, "progress") else "nothing")
+}
+
+test "a step that changes nothing doesn't pass for a save" {
+  set_time_limit(120s)
+  tab = open_tab("/")
+  tab.set_storage_full(true)
+  request(tab, "Belancre", 1884)
+  dismiss_all(tab)
+  pin_line(tab, 7)
+  expect tab.texts(css("dialog .rubber-stamp")) == ["Unproven"] and is_warned(tab)
+  for label in ["Close", "Shelves", "No. 1, begun"] { tab.click(label) }
+  expect is_warned(tab)
+}
+
+test "another tab's save neither takes away the moves that weren't saved, nor their message" {
+  set_time_limit(120s)
+  (tab, other) = (open_tab("/"), open_tab("/"))
+  tab.set_storage_full(true)
+  for year in 1900..1902 { request(tab, "Gullwick", year) }
+  dismiss_all(tab)
+  tab.set_storage_full(false)
+  request(other, "Belancre", 1884)
+  expect is_warned(tab) and allowance(tab) == "8 requests left" and not is_warned(other)
+
+  // To save now would erase the other tab's move.
+  request(tab, "Gullwick", 1902)
+  expect is_warned(tab) and allowance(tab) == "7 requests left"
+  expect allowance(other) == "9 requests left"
 }
