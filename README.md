@@ -23,6 +23,11 @@ chain has a line with the claimants' given name.
 All of a browser's tabs show the same suitcase. Taking down another clears a half-filled request slip,
 and a hint goes as soon as the game changes.
 
+While any move isn't saved, as when storage is full or blocked, a message says so above every screen,
+and in the comparison, Help and the shelves. It can't be dismissed. Each later move tries to save them
+all, and the message goes once one has. If another tab saves first, this tab's moves stay unsaved,
+with the message, since saving them would erase that tab's.
+
 If something saved can't be read, the page says so until anything is next saved. A bad game is set
 aside alone, and its suitcase is unbegun and is named in the message. A bad number on the desk opens
 No. 1. If the text isn't JSON at all, every suitcase is unbegun.

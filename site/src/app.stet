@@ -13,11 +13,13 @@ import ./views/masthead { Masthead }
 import ./views/reading_room { ReadingRoom }
 import ./views/suitcase { Suitcase }
 import ./views/unread { Unread }
+import ./views/unsaved { Unsaved }
 
 view Page() {
   <div class="office light">
     <SharedArt/>
     <Masthead/>
+    <Unsaved/>
     if desk.salvaged is some(salvaged) { <Unread set_aside={salvaged.set_aside}/> }
     <div class="desk">
       <main><Folder/></main>

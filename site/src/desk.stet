@@ -38,7 +38,10 @@ pub table Screen | title: Str {
 }
 
 // A comparison may make no sense once another tab has moved, so that ends it.
-live slot = storage.slot("progress", Progress {}, on.outside_change: put_down())
+live slot = storage.slot("progress", Progress {}, shows_notice: false, on.outside_change: put_down())
+
+// The slot keeps the moves that it couldn't write, and the next save that works includes them.
+pub live has_unsaved_moves = @slot.has_failed
 
 // The slot refuses a text with any bad value in it, which makes it keep a copy before it saves over
 // that text. So the good games are taken from this second view of the same key, which never writes.

@@ -3,6 +3,7 @@ import widgets/dialog
 import ../desk
 import ../rules/hints
 import ../rules/inquiry { Inquiry }
+import ./unsaved { Unsaved }
 
 pub view HowToPlay() {
   <ol class="steps">
@@ -49,6 +50,7 @@ pub view Help(on.close) {
       "a stranger, though only ink proves a pin."
     </p>
     if @given_hint is some(text) { <p id="hint" class="handwritten" tabindex="-1">{text}</p> }
+    <Unsaved/>
     <footer>
       if not desk.game.is_solved() {
         <button disabled={@given_hint is not none} on.click={ask()}>"Take a hint"</button>

@@ -5,6 +5,7 @@ import ../rules/evidence { Link, Verdict }
 import ../rules/population { Mention }
 import ./details { AgeOf, TradeOf }
 import ./ruling { Ruling }
+import ./unsaved { Unsaved }
 import ./wording
 
 pub view Comparison(picked: Mention) {
@@ -44,6 +45,7 @@ pub view Comparison(picked: Mention) {
         on.choose={compare(likely_link(value))}
       />
     </div>
+    <Unsaved/>
     <div id="ruling" tabindex="-1">
       if @verdict is some(verdict) {
         <Ruling link={@link} verdict={verdict}/>

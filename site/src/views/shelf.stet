@@ -4,6 +4,7 @@ import ../desk
 import ../rules/deal { Room }
 import ../rules/inquiry { Inquiry }
 import ../rules/save { Save }
+import ./unsaved { Unsaved }
 
 table State | title: Str {
   waiting   | "not begun"
@@ -41,6 +42,7 @@ pub view Shelf(on.close) {
         "Each number is a different family, and is the same for a friend. Your progress on each is kept."
       </p>
     </hgroup>
+    <Unsaved/>
     <Racks room={:front} false_wins={@false_wins} on.choose={on.close()}/>
     <hgroup>
       <h3>"The back room"</h3>
