@@ -1,0 +1,51 @@
+#!/usr/bin/env node
+// Kills the browser two seconds after a move, and expects to find that move when it reopens.
+import { setTimeout as sleep } from "node:timers/promises";
+import { withBrowser } from "./lib/chromium.mjs";
+
+// Chromium puts off writing for longer the more often a page has saved. slow/crash.sh sets this.
+const pace = Number(process.env.SECONDS_A_MOVE ?? 0) * 1000;
+
+// No. 1's seven pages, each with a line that can be pinned.
+const trail = [
+  ["Belancre", 1884, 5], ["Fontaube", 1886, 7], ["Montaubry", 1890, 12], ["Marisola", 1891, 2],
+  ["Casteluna", 1892, 8], ["Zelnograd", 1898, 3], ["Orlavets", 1914, 13],
+];
+
+async function pin(browser, line) {
+  await browser.click("", `tr:nth-child(${line} of .line) button`);
+  await browser.click("Pin them together");
+}
+
+async function startAgain(browser) {
+  for (const label of ["Shelves", "Start No. 1 again", "Clear my desk"]) await browser.click(label);
+}
+
+async function crash(browser) {
+  await sleep(2000);
+  await browser.kill();
+  await browser.start();
+  await browser.visit();
+}
+
+await withBrowser(async (browser) => {
+  await browser.visit();
+  for (const [town, year, line] of trail) {
+    await browser.request(town, year);
+    await sleep(pace);
+    await pin(browser, line);
+    await browser.click("", "dialog footer .primary");
+    await sleep(pace);
+  }
+
+  for (const label of ["Ruben Branoviets", "Pin them together"]) await browser.click(label);
+  await browser.shows("The chain is complete");
+  await crash(browser);
+  await browser.shows("Returned to Ruben Branoviets");
+  await browser.shows("3 requests left");
+
+  await startAgain(browser);
+  await crash(browser);
+  await browser.shows("10 requests left");
+  await browser.shows("8 links to the heir");
+});
