@@ -1,5 +1,6 @@
 #!/usr/bin/env node
 // Kills the browser two seconds after a move, and expects to find that move when it reopens.
+import { readFileSync } from "node:fs";
 import { setTimeout as sleep } from "node:timers/promises";
 import { withBrowser } from "./lib/chromium.mjs";
 
@@ -28,7 +29,7 @@ async function crash(browser) {
   await browser.visit();
 }
 
-await withBrowser(async (browser) => {
+async function winAndStartAgain(browser) {
   await browser.visit();
   for (const [town, year, line] of trail) {
     await browser.request(town, year);
@@ -48,4 +49,42 @@ await withBrowser(async (browser) => {
   await crash(browser);
   await browser.shows("10 requests left");
   await browser.shows("8 links to the heir");
-});
+}
+
+// Everything that's saved, in an order that suits any game of No. 1.
+const moves = [
+  startAgain,
+  (browser) => browser.request("Belancre", 1884),
+  (browser) => browser.click("Pages", "[role=tab]").then(() => pin(browser, 1)),
+  (browser) => browser.click("Pages", "[role=tab]").then(() => pin(browser, 5)),
+  (browser) => browser.click("Help").then(() => browser.click("Take a hint")),
+  (browser) => browser.click("Shelves").then(() => browser.click("No. 2, not begun")),
+];
+
+// What the page shows of the game, and all that it has stored, which has the seals too.
+function state() {
+  const shown = [...document.querySelectorAll("#top, .board, .unread")].map((it) => it.textContent);
+  const stored = Object.entries(localStorage).filter(([key]) => key.includes("progress"));
+  return JSON.stringify([shown, stored.sort()]);
+}
+
+async function crashAfterEachMove(browser, oldSave) {
+  await browser.visit("/empty.html");
+  await browser.run((text) => localStorage.setItem("progress", text), oldSave);
+  await browser.quit();
+  await browser.start();
+  await browser.visit();
+  await browser.shows("Returned to Ruben Branoviets");
+  for (const move of moves) {
+    const before = await browser.run(state);
+    await move(browser);
+    await browser.until(`(before) => (${state})() !== before`, before);
+    const after = await browser.run(state);
+    await crash(browser);
+    await browser.until(`(after) => (${state})() === after`, after);
+  }
+}
+
+const firstRelease = readFileSync("site/src/saves/first_release.json", "utf8");
+await withBrowser(winAndStartAgain);
+await withBrowser((browser) => crashAfterEachMove(browser, firstRelease));

@@ -60,6 +60,12 @@ class Browser {
     this.#session = (await this.send("Target.attachToTarget", { targetId, flatten: true })).sessionId;
   }
 
+  async quit() {
+    this.#session = undefined;
+    this.send("Browser.close");
+    await once(this.#process, "exit");
+  }
+
   // Ends all of this browser's processes at once, so that none has time to write anything.
   async kill() {
     process.kill(-this.#process.pid, "SIGKILL");
