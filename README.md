@@ -23,6 +23,10 @@ chain has a line with the claimants' given name.
 All of a browser's tabs show the same suitcase. Taking down another clears a half-filled request slip,
 and a hint goes as soon as the game changes.
 
+A move that's two seconds old outlasts a crash of the browser, and comes back a moment after the page
+reopens. For that, saves are kept in Stet's storage area `:unsent`. Earlier releases kept them in
+`:local`. Such a text is read until the next move carries its games over, and is left as it was.
+
 While any move isn't saved, as when storage is full or blocked, a message says so above every screen,
 and in the comparison, Help and the shelves. It can't be dismissed. Each later move tries to save them
 all, and the message goes once one has. If another tab saves first, this tab's moves stay unsaved,

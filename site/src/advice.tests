@@ -83,7 +83,7 @@ test "whatever another tab saves, a hint that shows is right for that game, and 
   tab.click("Help")
   tab.click("Take a hint")
   games = "[[{number}, {json.encode(game.saved())}]]"
-  tab.store(:local, "progress", "\{\"number\": {number}, \"games\": {games}}")
+  tab.store(:unsent, "progress", "\{\"number\": {number}, \"games\": {games}}")
   if tab.is_visible(css("#hint")) {
     expect is_paid and not game.is_solved()
   } else if not game.is_solved() {
@@ -96,7 +96,7 @@ test "whatever another tab saves, a hint that shows is right for that game, and 
 test "a tab that hasn't heard of a new suitcase gets no free hint for it" {
   tab = open_tab("/")
   tab.click("Help")
-  tab.store(:local, "progress", `{"number": 2}`, is_heard: false)
+  tab.store(:unsent, "progress", `{"number": 2}`, is_heard: false)
   tab.click("Take a hint")
   expect tab.has_text(css("#top"), "Item No. 2") and tab.count(css("#hint")) == 0
 }

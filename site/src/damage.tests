@@ -1,6 +1,6 @@
 // Saves in which good games lie on either side of a bad one.
 import json
-import test_tabs { BrowserTab, css, open_tab }
+import test_tabs { BrowserTab, TabStorageArea, css, open_tab }
 import ./playing { allowance, open_with, pick_line, pin_line, request }
 import ./rules/atlas { Page }
 import ./rules/save { Save }
@@ -32,7 +32,7 @@ fn save_with(fault: Str) -> Text {
 }
 
 fn stored_games(tab: BrowserTab) -> Map<Int, Save> {
-  json.parse(tab.stored(:local, "progress") else "").at("games").decode<Map<Int, Save>>()
+  json.parse(tab.stored(:unsent, "progress") else "").at("games").decode<Map<Int, Save>>()
 }
 
 fn take_hint(tab: BrowserTab) {
@@ -41,15 +41,29 @@ fn take_hint(tab: BrowserTab) {
   tab.click("Back to the search")
 }
 
+// Where an earlier release saved, and where this one does.
+const areas: List<TabStorageArea> = [:local, :unsent]
+
+// Nothing is saved over an earlier release's text, so that needs no copy.
+fn kept_text(tab: BrowserTab, area: TabStorageArea) -> Text? {
+  tab.stored(area, if area == :local { "progress" } else { "progress.unread" })
+}
+
 // A tab that's frozen, or in the back/forward cache, doesn't hear of a write.
-type Arrival = before_opening | heard | unheard
+type Arrival = from_earlier_release | before_opening | heard | unheard
 
 test "whatever is wrong with one game, and whenever a tab meets it, the others are kept" {
   set_time_limit(120s)
   (fault, number) = each(faults)
   (save, arrival) = (save_with(fault), each(Arrival.all))
-  tab = open_with(if arrival == :before_opening { save } else { `{"number": 3}` })
-  tab.store(:local, "progress", save, is_heard: arrival == :heard)
+  area: TabStorageArea = if arrival == :from_earlier_release { :local } else { :unsent }
+  is_open_first = arrival is :heard | :unheard
+  tab = if is_open_first { open_tab("/") } else { open_with(save, area: area) }
+  if is_open_first {
+    tab.store(area, "progress", `{"number": 3}`)
+    tab.store(area, "progress", save, is_heard: arrival == :heard)
+  }
+
   if arrival != :unheard {
     expect tab.has_text(css("#top"), "Item No. 3") and allowance(tab) == "9 requests left"
     named = number.map(it => " The game for No. {it} was set aside.") else ""
@@ -60,27 +74,27 @@ test "whatever is wrong with one game, and whenever a tab meets it, the others a
   take_hint(tab)
   games = stored_games(tab)
   expect games.size == 2 and games[1] == first and games[3] == Save { ..third, was_helped: true }
-  expect tab.stored(:local, "progress.unread") == save and tab.count(css(".unread")) == 0
+  expect kept_text(tab, area) == save and tab.count(css(".unread")) == 0
 }
 
 test "the message outlasts a reload, and goes from both tabs once either has saved" {
   set_time_limit(120s)
-  save = save_with(`[2, null]`)
-  (tab, other) = (open_with(save), open_tab("/"))
+  (save, area) = (save_with(`[2, null]`), each(areas))
+  (tab, other) = (open_with(save, area: area), open_tab("/"))
   tab.reload()
   expect tab.count(css(".unread")) == 1 and other.count(css(".unread")) == 1
-  expect tab.stored(:local, "progress") == save
+  expect tab.stored(area, "progress") == save
   take_hint(other)
   expect tab.count(css(".unread")) == 0
   request(tab, "Gullwick", 1900)
   games = stored_games(tab)
   expect games[1] == first and games[3].was_helped and games[3].pages.size == 2
-  expect tab.stored(:local, "progress.unread") == save
+  expect kept_text(tab, area) == save
 }
 
 test "a pin can be the first thing that's saved, and its verdict stays on show" {
   set_time_limit(120s)
-  tab = open_with(save_with(`[2, null]`).replace(`"number": 3`, `"number": 0`))
+  tab = open_with(save_with(`[2, null]`).replace(`"number": 3`, `"number": 0`), area: each(areas))
   tab.click("Pages")
   pin_line(tab, 5)
   expect tab.texts(css("dialog .rubber-stamp")) == ["Pinned"]
@@ -93,32 +107,38 @@ test "a comparison ends when a damaged save arrives from elsewhere" {
   request(tab, "Belancre", 1884)
   pick_line(tab, 5)
   expect tab.is_visible("Pin them together")
-  tab.store(:local, "progress", each(save_with(`[2, null]`), "not a save"))
+  tab.store(:unsent, "progress", each(save_with(`[2, null]`), "not a save"))
   expect not tab.is_visible("Pin them together") and tab.count(css(".unread")) == 1
 }
 
 test "No. 1 can be taken down, though that leaves just what an empty browser has" {
-  // If No. 1 is on the desk already, there's nothing to save, and so the message stays.
-  (save, is_saved) = each((`{"number": 2, "games": [[2, null]]}`, true), ("not a save", false))
-  tab = open_with(save)
+  set_time_limit(120s)
+
+  // If No. 1 is on the desk already, and there's nothing to carry over from an earlier release,
+  // then there's nothing to save, and so the message stays.
+  (save, is_change) = each((`{"number": 2, "games": [[2, null]]}`, true), ("not a save", false))
+  area = each(areas)
+  is_saved = is_change or area == :local
+  tab = open_with(save, area: area)
+  before = tab.stored(:unsent, "progress")
   tab.click("Shelves")
   tab.click("No. 1, not begun")
   expect tab.has_text(css("#top"), "Item No. 1") and tab.is_visible(css(".unread")) == not is_saved
-  expect (tab.stored(:local, "progress") != save) == is_saved
+  expect (tab.stored(:unsent, "progress") != before) == is_saved
 }
 
 test "while there's no room for a copy, the old text stays, and play goes on" {
   set_time_limit(120s)
-  save = save_with(`[2, null]`)
-  tab = open_with(save)
+  (save, area) = (save_with(`[2, null]`), each(areas))
+  tab = open_with(save, area: area)
   tab.set_storage_full(true)
   for year in 1900..1902 { request(tab, "Gullwick", year) }
   expect allowance(tab) == "7 requests left" and tab.count(css(".unread")) == 1
-  expect tab.stored(:local, "progress") == save
+  expect tab.stored(area, "progress") == save
   tab.set_storage_full(false)
   request(tab, "Gullwick", 1902)
   expect stored_games(tab)[1] == first and stored_games(tab)[3].pages.size == 4
-  expect tab.stored(:local, "progress.unread") == save and tab.count(css(".unread")) == 0
+  expect kept_text(tab, area) == save and tab.count(css(".unread")) == 0
 }
 
 test "the message names every lost game in order, and leaves room to play on a phone" {

@@ -37,35 +37,59 @@ pub table Screen | title: Str {
   clerks         | "Clerks"
 }
 
-// A comparison may make no sense once another tab has moved, so that ends it.
-live slot = storage.slot("progress", Progress {}, shows_notice: false, on.outside_change: put_down())
+// Of the browser's areas, only :unsent outlasts a crash. A comparison may make no sense once another
+// tab has moved, so that ends it.
+live slot = storage.slot(
+  "progress",
+  Progress {},
+  area: :unsent,
+  shows_notice: false,
+  on.outside_change: put_down(),
+)
 
 // The slot keeps the moves that it couldn't write, and the next save that works includes them.
 pub live has_unsaved_moves = @slot.has_failed
 
 // The slot refuses a text with any bad value in it, which makes it keep a copy before it saves over
 // that text. So the good games are taken from this second view of the same key, which never writes.
-live text = storage.slot("progress", "", from_text: as_it_is, on.outside_change: heed_bad_text())
+live text = storage.slot(
+  "progress",
+  "",
+  from_text: as_it_is,
+  area: :unsent,
+  on.outside_change: heed_other_text(),
+)
+
+// Earlier releases saved in :local. That text is never changed, and counts until the slot has one.
+// Only a move carries it over, since after a crash the slot may look empty as the page opens.
+live old_text =
+  storage.slot("progress", "", from_text: as_it_is, on.outside_change: heed_other_text())
+live inherited: Text? = if @text.found is none { @old_text.found } else { none }
+live old_progress: Progress? = json.try_decode<Progress>(try @inherited)
 
 pub live salvaged: Salvage? = if @slot.is_unreadable {
   Salvage.from_text(@text.value)
+} else if @inherited is some(inherited) and @old_progress is none {
+  Salvage.from_text(inherited)
 } else {
   none
 }
 
 // After a failed save, the slot has the moves that couldn't be written.
-live stand_in: Progress? = if @salvaged is some(salvaged) and not @slot.has_failed {
+live stand_in: Progress? = if @slot.has_failed {
+  none
+} else if @salvaged is some(salvaged) {
   Progress { number: salvaged.number, games: salvaged.games }
 } else {
-  none
+  @old_progress
 }
 
 live progress = @stand_in else @slot.value
 
 fn as_it_is(saved: Str) -> Text? { saved }
 
-// The slot reports only the outside changes that it can read.
-fn heed_bad_text() {
+// The slot reports only the outside changes to its own text, and only those that it can read.
+fn heed_other_text() {
   @slot.read_again()
   if @stand_in is not none { put_down() }
 }
@@ -74,6 +98,7 @@ fn heed_bad_text() {
 fn change<R: Owned>(make_change: pure fn(edit Progress) -> R) -> R {
   @slot.read_again()
   @text.read_again()
+  @old_text.read_again()
   if @stand_in is some(mended) { @slot.set(mended) }
   @slot.change(make_change)
 }

@@ -1,12 +1,16 @@
 // Steps that the page tests share. They play suitcase No. 1, which is Bruno Brannowietz's.
 import json
-import test_tabs { BrowserTab, css, open_blank_tab }
+import test_tabs { BrowserTab, TabStorageArea, css, open_blank_tab }
 import ./rules/case
 import ./rules/deal
 
-pub fn open_with(save: Str) -> BrowserTab {
+// The page saves in :unsent, and earlier releases saved in :local.
+pub fn open_with(save: Str, area: TabStorageArea = :local) -> BrowserTab {
   tab = open_blank_tab()
-  tab.store(:local, "progress", save)
+
+  // A test can reach :unsent only through a page that's open.
+  if area == :unsent { tab.visit("/") }
+  tab.store(area, "progress", save)
   tab.visit("/")
   tab
 }

@@ -1,4 +1,4 @@
-import test_tabs { BrowserTab, css, open_blank_tab, wait }
+import test_tabs { BrowserTab, TabStorageArea, css, open_blank_tab, wait }
 import ./playing { allowance, open_with, request, save_with_wins, trace_family }
 
 with test_tabs
@@ -20,14 +20,14 @@ test "a seal that a saved game has lost stays lost" {
 
 test "a saved link from a stranger's suitcase to the heir's letter wins nothing" {
   set_time_limit(120s)
-  tab = open_with(forged_win)
+  tab = open_with(forged_win, area: :unsent)
   expect not tab.is_visible("Returned to Ruben Branoviets") and tab.is_visible("Begin the search")
   trace_family(tab, to: 1)
   tab.reload()
   expect tab.texts(css(".board h3")) == ["Suitcase, 1880", "Belancre, 1884"]
 
   // The save was read and judged, and not just set aside.
-  expect tab.stored(:local, "progress.unread") is none
+  expect tab.stored(:unsent, "progress.unread") is none
 }
 
 test "the shelves show another suitcase as returned only if its chain holds" {
@@ -58,7 +58,7 @@ fn notice(tab: BrowserTab) -> List<Text> { tab.texts(css(".unread")) }
 test "a game that can't be read is set aside alone, with a message that goes at the next save" {
   set_time_limit(120s)
   save = first_release.replace("}]]}", "}], [2, {too_late}]]}")
-  tab = open_with(save)
+  tab = open_with(save, area: :unsent)
   expect tab.is_visible("Returned to Ruben Branoviets")
   expect tab.texts(css(".earned .title")) == ["No request wasted", "No pin refused"]
   expect notice(tab) == ["{unread} The game for No. 2 was set aside."]
@@ -71,7 +71,7 @@ test "a game that can't be read is set aside alone, with a message that goes at 
   expect tab.has_text(css("#top"), "Item No. 3") and allowance(tab) == "9 requests left"
   tab.click("Shelves")
   wait(1s)
-  expect tab.is_visible("No. 1, returned") and tab.stored(:local, "progress.unread") == save
+  expect tab.is_visible("No. 1, returned") and tab.stored(:unsent, "progress.unread") == save
 }
 
 test "if the number on the desk can't be read, No. 1 opens with its game" {
@@ -82,7 +82,8 @@ test "if the number on the desk can't be read, No. 1 opens with its game" {
 }
 
 test "a text that can't be read at all opens No. 1 unbegun, with the message" {
-  tab = open_with("not a save")
+  set_time_limit(120s)
+  tab = open_with("not a save", area: each(TabStorageArea.local, TabStorageArea.unsent))
   expect tab.has_text(css("#top"), "Item No. 1") and allowance(tab) == "10 requests left"
   expect notice(tab) == [unread]
 }

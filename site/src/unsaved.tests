@@ -94,7 +94,7 @@ test "whichever move isn't saved, the page and its dialogs say so until a later 
   with_room.press("escape")
   for either in [tab, with_room] { request(either, "Gullwick", 1901) }
   expect not is_warned(tab)
-  expect tab.stored(:local, "progress") == (with_room.stored(:local, "progress") else "nothing")
+  expect tab.stored(:unsent, "progress") == (with_room.stored(:unsent, "progress") else "nothing")
 }
 
 test "a step that changes nothing doesn't pass for a save" {
