@@ -85,6 +85,21 @@ async function crashAfterEachMove(browser, oldSave) {
   }
 }
 
+// A full device refuses the copy that outlasts a crash, though local storage takes the save.
+async function fillTheDisk(browser) {
+  await browser.visit();
+  const origin = await browser.run(() => location.origin);
+  await browser.send("Storage.overrideQuotaForOrigin", { origin, quotaSize: 1 });
+  await browser.request("Belancre", 1884);
+  await browser.shows("Your latest moves aren't saved");
+  await browser.send("Storage.overrideQuotaForOrigin", { origin });
+  await browser.request("Fontaube", 1886);
+  await browser.until(() => !document.body.textContent.includes("aren't saved"));
+  await crash(browser);
+  await browser.shows("8 requests left");
+}
+
 const firstRelease = readFileSync("site/src/saves/first_release.json", "utf8");
+await withBrowser(fillTheDisk);
 await withBrowser(winAndStartAgain);
 await withBrowser((browser) => crashAfterEachMove(browser, firstRelease));
