@@ -30,7 +30,8 @@ reopens. For that, saves are kept in Stet's storage area `:unsent`. Earlier rele
 While any move isn't saved, as when storage is full or blocked, a message says so above every screen,
 and in the comparison, Help and the shelves. It can't be dismissed. Each later move tries to save them
 all, and the message goes once one has. If another tab saves first, this tab's moves stay unsaved,
-with the message, since saving them would erase that tab's.
+with the message, since saving them would erase that tab's. If the browser takes a save but the disk
+has no room for its copy, the message says that a crash may lose the moves.
 
 If something saved can't be read, the page says so until anything is next saved. A bad game is set
 aside alone, and its suitcase is unbegun and is named in the message. A bad number on the desk opens

@@ -1,4 +1,5 @@
 // The game in progress, and what the player is looking at.
+import browser
 import json { Json }
 import storage
 import widgets/dialog
@@ -37,8 +38,8 @@ pub table Screen | title: Str {
   clerks         | "Clerks"
 }
 
-// Of the browser's areas, only :unsent outlasts a crash. A comparison may make no sense once another
-// tab has moved, so that ends it.
+// Of the browser's areas, only :unsent outlasts a crash. A comparison may make no sense once
+// another tab has moved, so that ends it.
 live slot = storage.slot(
   "progress",
   Progress {},
@@ -64,6 +65,7 @@ live text = storage.slot(
 // Only a move carries it over, since after a crash the slot may look empty as the page opens.
 live old_text =
   storage.slot("progress", "", from_text: as_it_is, on.outside_change: heed_other_text())
+
 live inherited: Text? = if @text.found is none { @old_text.found } else { none }
 live old_progress: Progress? = json.try_decode<Progress>(try @inherited)
 
@@ -101,6 +103,18 @@ fn change<R: Owned>(make_change: pure fn(edit Progress) -> R) -> R {
   @old_text.read_again()
   if @stand_in is some(mended) { @slot.set(mended) }
   @slot.change(make_change)
+}
+
+// Nothing reports a failure of :unsent's copy to the disk. So after each save, this sees whether
+// the disk takes a file of the same size.
+pub var is_disk_refusing = false
+
+task try_the_disk {
+  restart on @text.found
+
+  saved = @text.found else return
+  @is_disk_refusing = not await Storage.set_file("trial", File([saved], "trial"))
+  _ = await Storage.set_file("trial", none)
 }
 
 pub live number = @progress.number

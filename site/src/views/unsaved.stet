@@ -2,9 +2,13 @@
 import ../desk
 
 pub view Unsaved() {
-  if desk.has_unsaved_moves {
+  if desk.has_unsaved_moves or desk.is_disk_refusing {
     <p class="unsaved alert danger" role="alert">
-      "Your latest moves aren't saved, and will be lost if this tab is closed or reloaded. "
+      if desk.has_unsaved_moves {
+        "Your latest moves aren't saved, and will be lost if this tab is closed or reloaded. "
+      } else {
+        "Your latest moves aren't saved to disk, and may be lost if the browser crashes. "
+      }
       "The browser's storage may be full or blocked."
     </p>
   }
