@@ -50,6 +50,10 @@ pub spec fn after_clerks(spelling: [u8], towns: [Town]) -> [u8] {
   after_habits(after_clerks(spelling, towns[..towns.size - 1]), clerk_of(town).habits)
 }
 
+pub spec fn some_run_turns(earlier: [u8], later: [u8]) -> Bool {
+  any towns: List<Town> { after_clerks(earlier, towns) == later }
+}
+
 // Spellings are kept in small letters, so that a habit applies to an initial too.
 pub fn Clerk.write(self, spelling: Str) -> Text {
   claim result.bytes == after_habits(spelling, @habits)

@@ -1,4 +1,5 @@
 // Explains a verdict, one detail at a time.
+import ./clerks
 import ./evidence
 import ./records { Line }
 
@@ -6,6 +7,14 @@ pub type Weight = agrees | differs | says_nothing
 
 pub data Finding { weight: Weight, text: Text }
 
+// Whether the clerks could have made the second line's spelling from the first's, in the time
+// between.
+spec fn could_lead_to(earlier: Line, later: Line) -> Bool {
+  earlier.year <= later.year
+    and clerks.some_run_turns(earlier.spelling.lower_ascii(), later.spelling.lower_ascii())
+}
+
+// `a` is the chain's line.
 pub fn compare(a: Line, b: Line) -> List<Finding> {
   [by_name(a, b), by_age(a, b), by_trade(a, b), by_company(a, b)]
 }
@@ -13,6 +22,14 @@ pub fn compare(a: Line, b: Line) -> List<Finding> {
 fn finding(weight: Weight, text: Str) -> Finding { Finding { weight, text } }
 
 fn by_name(a: Line, b: Line) -> Finding {
+  // Two whole names get a tick exactly when they're one name, and the clerks could have made the
+  // later spelling from the earlier. If they couldn't, that's still no contradiction.
+  spec is_one_name = a.given == b.given and a.surname == b.surname
+  claim if not a.is_torn {
+    (result.weight == :agrees) == (is_one_name and (could_lead_to(a, b) or could_lead_to(b, a)))
+      and (result.weight == :differs) == not is_one_name
+  }
+
   if a.given != b.given { return finding(:differs, "{a.given} isn't {b.given}.") }
   if a.is_torn and a.surname.stem == b.surname.stem {
     return finding(:agrees, "{b.spelling} fits the half surname {a.spelling}…")
