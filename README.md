@@ -97,9 +97,11 @@ lowest number there that hasn't been returned. "Take down the next suitcase" sta
 - **Shortcuts are allowed.** Any sound link counts, so a player who guesses the towns and years can win
   any case from two or three pages. In 51 cases, such as No. 3, a shortcut can lead to a remark that
   goes by an age which only a skipped record shows.
-- **Any two spellings of one surname agree,** though no clerk changes one back. So in No. 2, a rival
-  who signs Yelshauk is unproven and not refused, when the heir was already Yelshouc. No stranger is
-  accepted because of that.
+- **Two spellings of one surname never get a pin refused,** though no clerk changes one back. The
+  reasons tick them only if some run of clerks turns the earlier record's into the later one's, or
+  either into the other within one year. Otherwise they get a dash. So in No. 2, a rival who signs
+  Yelshauk, when the heir was already Yelshouc, gets a dash and is unproven. She still counts as a
+  namesake, and no stranger is accepted because of that.
 - **An edited save may gain a seal,** by hiding a wasted page, a refused pin or a hint. It may also
   make "Take down the next suitcase" or "Try the back room" pass over one that wasn't won.
 - **A hint may be lost** if it's taken just as another tab changes the suitcase. It still costs the
@@ -129,7 +131,10 @@ last papers, so changes add up, and a child inherits those of the parent who has
 Given names never change, and nor does marriage change a surname.
 - Proved: every surname in the books is what that page's clerk makes of the spelling before. A letter
   is signed as the last clerk left the name, and the tag has the first half of the original.
-- Only tested: that the Clerks screen lists those same habits.
+- Proved: the reasons tick two whole names exactly when they have one given name and one surname, and
+  some run of clerks turns the earlier spelling into the later, or either way round within a year.
+- Only tested: that the Clerks screen lists those same habits, and the reasons' wording. Also, for
+  everyone in all 260 cases, that any two lines about one person get the tick.
 
 **A link is accepted only when its records share enough details to exclude every namesake.**
 - Proved: a link is sound, and so can be accepted, exactly when the facts that both lines give in ink

@@ -44,7 +44,25 @@ fn by_name(a: Line, b: Line) -> Finding {
   }
 
   if a.spelling == b.spelling { return finding(:agrees, "Both are called {a.name()}.") }
-  finding(:agrees, "{a.spelling} and {b.spelling} are one name, by the clerks' habits.")
+  if leads_to(a, b) or leads_to(b, a) {
+    return finding(:agrees, "{a.spelling} and {b.spelling} are one name, by the clerks' habits.")
+  }
+
+  (earlier, later) = if b.year < a.year {
+    (b.spelling, a.spelling)
+  } else {
+    (a.spelling, b.spelling)
+  }
+
+  finding(
+    :says_nothing,
+    "These come from one surname, but no run of clerks turns {earlier} into {later}.",
+  )
+}
+
+fn leads_to(earlier: Line, later: Line) -> Bool {
+  earlier.year <= later.year
+    and clerks.all_copies(earlier.spelling.lower_ascii()).has(later.spelling.lower_ascii())
 }
 
 fn by_age(a: Line, b: Line) -> Finding {
