@@ -81,9 +81,8 @@ pub fn all_copies(original: Str) -> List<Text> {
   claim every spelling: Text { result.has(spelling) == some_run_turns(original, spelling) }
 
   var found: List<Text> = [original], done = 0
-  prove after_clerks(original, Run { towns: [] }.towns) == original.bytes
   while done < found.size {
-    invariant 0 <= done <= found.size and found.has(original)
+    // All that's found can be made, and no clerk makes anything new of a spelling that's done.
     invariant every spelling in found { some_run_turns(original, spelling) }
     invariant every i in 0..done {
       every town: Town { has_copy(found, found[i], town) }
@@ -92,7 +91,6 @@ pub fn all_copies(original: Str) -> List<Text> {
     spec before = found
     for at, town in Town.all {
       invariant before.size <= found.size and every i, spelling in before { found[i] == spelling }
-      invariant every spelling in found { some_run_turns(original, spelling) }
       invariant every earlier in Town.all[..at] { has_copy(found, before[done], earlier) }
 
       written = clerk_of(town).write(found[done])
@@ -130,6 +128,7 @@ proof fn run_goes_on(original: [u8], source: [u8], town: Town) {
   }
 }
 
+// If no one clerk leads out of a list of spellings, no run of them does.
 proof fn no_run_leaves(spellings: [Text], original: Str, towns: [Town]) {
   require spellings.has(original)
   require every spelling in spellings {
