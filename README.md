@@ -102,6 +102,9 @@ lowest number there that hasn't been returned. "Take down the next suitcase" sta
   either into the other within one year. Otherwise they get a dash. So in No. 2, a rival who signs
   Yelshauk, when the heir was already Yelshouc, gets a dash and is unproven. She still counts as a
   namesake, and no stranger is accepted because of that.
+- **Screens from a width of 320 up** show every ledger with no sideways scrolling. A name takes two
+  rows where it has to. A comparison gives each line's source, and opens on the two lines, so on a very
+  short screen the pin is below them.
 - **An edited save may gain a seal,** by hiding a wasted page, a refused pin or a hint. It may also
   make "Take down the next suitcase" or "Try the back room" pass over one that wasn't won.
 - **A hint may be lost** if it's taken just as another tab changes the suitcase. It still costs the

@@ -28,6 +28,7 @@ h2 { text-align: center }
 
 .index-card { display: grid; gap: 0.5rem; align-content: start; padding: 1.1rem 0.9rem 0.8rem }
 select { width: 100%; min-width: 0 }
+.source { font-size: 0.95rem; font-weight: 600; line-height: 1.2 }
 h3 { font-size: 1.35rem; font-weight: 400; line-height: 1.15; overflow-wrap: anywhere }
 
 dl {
@@ -57,6 +58,21 @@ footer { display: flex; justify-content: end; gap: 0.5rem }
 
 @media (max-width: 40rem) {
   .pair { gap: 0.5rem }
-  .index-card { padding-inline: 0.5rem }
+  select { padding-left: 0.4rem }
+  dl { column-gap: 0.4rem }
+}
+
+/* A phone, held either way. */
+@media (max-width: 40rem), (max-height: 34rem) {
+  .comparison { margin-top: 0.5rem; max-height: calc(100dvh - 1rem); padding: 0.6rem }
+  h2 { font-size: 1.2rem }
+  .pair { margin-top: 0.75rem }
+  .index-card { gap: 0.3rem; padding: 0.8rem 0.5rem 0.5rem }
   h3 { font-size: 1.15rem }
+  dl { line-height: 1.2 }
+}
+
+@media (max-height: 34rem) {
+  #ruling { place-content: start center; gap: 0.5rem; margin-top: 0.6rem }
+  .advice { max-width: none; font-size: 0.9rem; line-height: 1.2 }
 }

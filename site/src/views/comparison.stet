@@ -17,6 +17,9 @@ pub view Comparison(picked: Mention) {
   live is_pinned = @verdict is some(:accepted)
   live objection = objection_to(@link)
 
+  // The focus starts on the pin, and on a short screen that would scroll the two lines away.
+  task start_at_the_top { Window.scroll("comparison", 0, 0) }
+
   fn compare(next: Link) {
     @link = next
     @verdict = none
@@ -27,7 +30,12 @@ pub view Comparison(picked: Mention) {
     Window.focus("ruling")
   }
 
-  <dialog.Dialog class="comparison" aria-labelledby="question" on.close={desk.put_down()}>
+  <dialog.Dialog
+    id="comparison"
+    class="comparison"
+    aria-labelledby="question"
+    on.close={desk.put_down()}
+  >
     <h2 id="question">"Are these the same person?"</h2>
     <div class="pair" class.joined={@is_pinned}>
       <Side
@@ -116,6 +124,7 @@ view Side(title: Str, shown: Mention, choices: [Mention], is_fixed: Bool, on.cho
         for i, choice in choices key i { <option value={i}>{caption(choice)}</option> }
       </select>
     </label>
+    <p class="source">{desk.puzzle.people.source(shown.record)}</p>
     <h3 class="handwritten">{line.name()}</h3>
     <dl>
       <dt class="kicker">"Age"</dt>

@@ -31,6 +31,8 @@ button.name {
   padding: 0;
   font: inherit;
   color: inherit;
+  text-align: inherit;
+  white-space: inherit;
   text-decoration: underline dotted #22376170;
   text-underline-offset: 0.2em;
   cursor: pointer;

@@ -47,6 +47,10 @@ header {
   color: var(--blue-ink);
 }
 
+/* A name that takes two rows is set close, so that it isn't read as two people. */
+.ledger td.name { line-height: 1.1; white-space: normal }
+.ledger td.name > :global(*) { display: inline-block; padding-block: 0.2em }
+
 .ledger .first td { border-top: 1px solid var(--rule) }
 .ledger .pinned td { background: #f1d68a55 }
 .ledger :is(td.date, td.standing) { font-size: 0.9rem; color: var(--faded-ink) }
@@ -73,10 +77,18 @@ header {
 }
 
 @media (max-width: 40rem) {
-  .ledger { padding: 0.6rem 0.3rem 0.6rem 0.4rem; border-left-width: 0.3rem }
+  .ledger { padding: 0.6rem 0; border-left-width: 0.3rem }
+  header { padding-inline: 0.3rem }
+  .lines { margin-inline: 0; padding-inline: 0 }
   .ledger td, .lines :global(th) { padding-inline: 0.25rem }
   .ledger td { font-size: 1rem }
   /* A remark asks for no width, which leaves the spare room for a pencil mark. */
   .ledger td.remark { width: auto; max-width: 0; padding-bottom: 0.4rem }
   .line :is(.date, .remark), .lines :global(th:is(:first-child, :last-child)) { display: none }
+}
+
+/* The name gets all the room that's left. In a wide font, it's broken sooner than cut off. */
+@media (max-width: 24rem) {
+  .ledger td :global(.pencilled) { flex-direction: column }
+  .ledger td.name { overflow-wrap: anywhere }
 }
