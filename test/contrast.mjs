@@ -9,7 +9,7 @@ import { withBrowser } from "./lib/chromium.mjs";
 async function ink(browser, selector) {
   const clip = await browser.run((selector) => {
     const element = document.querySelector(selector);
-    element.style.webkitTextFillColor = "transparent";
+    for (const node of element.childNodes) if (node instanceof Text) node.data = "";
     element.scrollIntoView({ block: "nearest" });
     const { x, y, width, height } = element.getBoundingClientRect();
     return { x: x + scrollX + 3, y: y + scrollY + 3, width: width - 6, height: height - 6, scale: 4 };

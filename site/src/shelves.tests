@@ -1,6 +1,6 @@
-import test_tabs { css, open_blank_tab, open_tab, role }
+import test_tabs { BrowserTab, css, open_blank_tab, open_tab, role }
 import ./desk { Screen }
-import ./playing { allowance, fill_slip, pick_line, trace_family }
+import ./playing { allowance, fill_slip, open_with, pick_line, save_with_wins, trace_family }
 
 with test_tabs
 
@@ -61,4 +61,33 @@ test "a save that can't be right is set aside" {
   tab.store(:local, "progress", each("not JSON", `{"number": 261}`))
   tab.visit("/")
   expect tab.texts(css("#top hgroup p")) == ["Lost Property Office, 1931 · Item No. 1"]
+}
+
+// The strokes that are drawn on a suitcase, whatever their color.
+fn mark_on(tab: BrowserTab, suitcase: Str) -> List<Text?> {
+  paths = "{suitcase} svg path"
+  List.filled_by(
+    tab.count(css(paths)),
+    i => tab.attribute(css("{paths}:nth-of-type({i + 1})"), "d"),
+  )
+}
+
+test "in both rooms, on the desk or not, a suitcase has the mark of its own entry in the key alone" {
+  set_time_limit(120s)
+  begun = `{"pages": [{"town": "belancre", "year": 1884}]}`
+  wins = save_with_wins(each(4, 258, 259, 260), [1, 258])
+  tab = open_with(wins.replace("[[", "[[2, {begun}], [259, {begun}], ["))
+  tab.resize(320, 640)
+  tab.click("Shelves")
+  titles = tab.texts(css(".key"))
+  expect titles == ["not begun", "begun", "returned"]
+  key = List.filled_by(titles.size, i => mark_on(tab, ".key:nth-child({i + 1})"))
+  for (number, entry) in [(3, 0), (2, 1), (1, 2), (260, 0), (259, 1), (258, 2)] {
+    suitcase = "[aria-label='No. {number}, {titles[entry]}']"
+    mark = mark_on(tab, suitcase)
+    expect key[entry] == mark and key.count(it => it == mark) == 1
+    expect tab.texts(css(suitcase)) == ["{number}"]
+  }
+
+  expect not tab.overflows_horizontally(css("dialog, .case"))
 }
