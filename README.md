@@ -23,6 +23,9 @@ chain has a line with the claimants' given name.
 All of a browser's tabs show the same suitcase. Taking down another clears a half-filled request slip,
 and a hint goes as soon as the game changes.
 
+On the shelves and in their key, a begun suitcase has a bookmark and a returned one has a tick, so
+neither depends on its color.
+
 A move that's two seconds old outlasts a crash of the browser, and comes back a moment after the page
 reopens. For that, saves are kept in Stet's storage area `:unsent`. Earlier releases kept them in
 `:local`. Such a text is read until the next move carries its games over, and is left as it was.

@@ -20,8 +20,10 @@
 
 .case {
   position: relative;
-  display: grid;
-  place-content: center;
+  display: flex;
+  align-items: center;
+  justify-content: center;
+  gap: 0.1rem;
   height: 2.1rem;
   margin-top: 1.15rem;
   border-radius: 5px;
@@ -40,15 +42,17 @@
   border-radius: 5px 5px 0 0;
 }
 
-.case:hover { filter: brightness(1.25) }
+.mark { flex: none; width: 1rem; height: 1rem; stroke-width: 3 }
+.filled { fill: currentColor; stroke-width: 0 }
+
+button.case:hover { filter: brightness(1.25) }
 .case[aria-pressed="true"] { box-shadow: 0 0 0 2px var(--brass) }
 
-footer { display: flex; flex-wrap: wrap; align-items: center; gap: 0.5rem }
+footer { display: flex; flex-wrap: wrap; align-items: center; gap: 0.7rem 0.5rem }
 footer .end { margin-left: auto }
 
-.key {
-  padding-left: 0.35rem;
-  border-left: 0.9rem solid var(--leather);
-  font-size: 0.9rem;
-  line-height: 1;
-}
+.key { display: flex; align-items: center; gap: 0.25rem; font-size: 0.9rem; line-height: 1 }
+
+/* Forced colors take the leather away, and make this border show. */
+.key .case { width: 1.6rem; height: 1.5rem; margin-block: -0.3rem; border: 1px solid transparent }
+.key .case::before { top: -0.3rem; border-color: var(--leather) }

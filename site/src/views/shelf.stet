@@ -1,4 +1,5 @@
 // The dialog for taking another suitcase, or starting this one again.
+import icons { Icon }
 import widgets/dialog
 import ../desk
 import ../rules/deal { Room }
@@ -50,7 +51,9 @@ pub view Shelf(on.close) {
     </hgroup>
     <Racks room={:back} false_wins={@false_wins} on.choose={on.close()}/>
     <footer>
-      for state in State.all { <span class="key {state.name}">{state.title}</span> }
+      for state in State.all {
+        <span class="key"><span class="case {state.name}"><Mark state={state}/></span>{state.title}</span>
+      }
       <button
         class="end"
         on.click={
@@ -80,8 +83,17 @@ view Racks(room: Room, false_wins: Set<Int>, on.choose) {
           on.choose()
         }
       >
-        "{number}"
+        "{number}"<Mark state={state}/>
       </button>
     }
   </div>
+}
+
+// Not everyone sees the leather's color, so each state has a shape too.
+view Mark(state: State) {
+  match state {
+    :waiting => {}
+    :begun => <Icon name={icons.bookmark} class="mark filled"/>
+    :returned => <Icon name={icons.check} class="mark"/>
+  }
 }
