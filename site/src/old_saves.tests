@@ -35,7 +35,15 @@ test "the first release's win carries over, and doesn't come back once it's star
 test "a first move is saved, though it leaves just what an empty browser has" {
   set_time_limit(120s)
   tab = open_with(`{"number": 2}`)
+  if each(false, true) {
+    tab.set_storage_full(true)
+    choose(tab, ["Shelves", "No. 1, not begun"])
+    expect tab.has_text(css("#top"), "Item No. 1") and tab.count(css(".unsaved")) == 1
+    tab.set_storage_full(false)
+  }
+
   choose(tab, ["Shelves", "No. 1, not begun"])
+  expect tab.count(css(".unsaved")) == 0
   tab.reload()
   expect tab.has_text(css("#top"), "Item No. 1")
 }
