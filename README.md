@@ -47,16 +47,6 @@ It's written in Stet, whose pages are experimental. It has been tried only in Ch
     stet prove
     stet release        # writes the site to site/dist
 
-## A question for the owner
-
-**May a pin hold on the strength of a pencil mark?** The pencil's ticket says that a pencilled detail
-counts as if the clerk had written it. SPEC.md accepts a link only when its records share enough
-details to exclude every namesake, and a mark comes from a third record. The two clash where only the
-mark excludes the last namesakes, as from Bruno in Fontaube, 1886 to Bruno in Montaubry, 1890 in No. 1.
-SPEC.md's rule is kept there, so that pin stays unproven. Allowing it later would cost no save
-anything, but taking it back would break chains. Hints would have to learn such pins too, since they
-would open new shortcuts in Nos. 16 and 258.
-
 ## The pencil
 
 Where a blot hides an age or a trade in a pinned record, and another record in the chain gives it for
@@ -110,6 +100,8 @@ lowest number there that hasn't been returned. "Take down the next suitcase" sta
   short screen the pin is below them.
 - **An edited save may gain a seal,** by hiding a wasted page, a refused pin or a hint. It may also
   make "Take down the next suitcase" or "Try the back room" pass over one that wasn't won.
+- **Two tabs that save in the same instant may lose a move,** with no message, since the browser has
+  no lock on this storage.
 - **A hint may be lost** if it's taken just as another tab changes the suitcase. It still costs the
   old suitcase its seal.
 
