@@ -44,6 +44,8 @@ It's written in Stet, whose pages are experimental. It has been tried only in Ch
 
     stet run --watch    # serves the page, and prints its address
     stet test           # needs Node 22.15 or later, and Chromium
+    stet test --scripts # also runs test/, which kills a browser and forces its colors
+    slow/crash.sh       # the crash test at six seconds a move
     stet prove
     stet release        # writes the site to site/dist
 
@@ -102,6 +104,8 @@ lowest number there that hasn't been returned. "Take down the next suitcase" sta
   make "Take down the next suitcase" or "Try the back room" pass over one that wasn't won.
 - **Two tabs that save in the same instant may lose a move,** with no message, since the browser has
   no lock on this storage.
+- **A tab that's still running an earlier release** saves in the old place. Once this release has
+  saved, it doesn't see that tab's moves.
 - **A hint may be lost** if it's taken just as another tab changes the suitcase. It still costs the
   old suitcase its seal.
 
@@ -202,9 +206,18 @@ message. A seal that the save has lost stays lost.
   resumes each save in its own case. The shelves open on what the saves say, and then check each win in
   turn, since that takes a deal.
 
+**The page is never silent about a save that has failed, and a crash undoes no move that's two seconds
+old.**
+- Only tested: the message, for each kind of move, on every screen and with a second tab, and that old
+  saves carry over. A script kills Chromium after each kind of move, and another part of it leaves no
+  room on the disk.
+- Stet doesn't say whether its copy reached the disk. So the page goes by a trial file of the same
+  size, which it writes and removes after each save.
+
 **A game that can be read is never lost because another can't be.** The old text is copied to
 `progress.unread` (or `progress.unread.2`, and so on) before anything is saved over it. While there's no
-room for the copy, play goes on unsaved. If a text has two good games for one suitcase, the later is kept.
+room for the copy, play goes on unsaved. An earlier release's text is never saved over, and so isn't
+copied. If a text has two good games for one suitcase, the later is kept.
 A text that isn't JSON, such as one that's cut short, is copied too, but none of its games is read.
 - Proved: once a damaged text has been split into its games, each suitcase that has a good one keeps
   one of its own.
@@ -223,7 +236,9 @@ one, and says so if the game can't be won.
 Page tests play suitcase No. 1 to its end, with mistakes, hints, shortcuts, reloads and a second tab,
 and check each screen on a phone's width. They also play Nos. 201 to 203, and read back the pencil
 marks, with their labels and their room on a phone. A ledger has room for 25 lines, and a test chooses
-each line of the longest page in any case, which has 18.
+each line of the longest page in any case, which has 18. They measure six families' ledgers at five
+widths from 320 up, and comparisons on phones held either way. A script compares pictures of the
+shelves with no color, with forced colors on and off.
 
 ## The code
 
@@ -231,12 +246,13 @@ each line of the longest page in any case, which has 18.
   inquiry. pencil has the marks. deal makes a case, with lives, namesakes, claimants, vagueness and
   crowd. readings is only for the proofs.
 - site/src/desk.stet has the state, and site/src/views/ has the views, each with its styles.
+- test/ has the scripts that need a real Chromium, which test/lib/chromium.mjs drives.
 
 Of Stet's parts, the page uses the look, tabs, dialog, icons, data_table (the ledgers and the clerks)
 and zoomable (the chart). It leaves these:
 - sortable, since the chain's order is the family's own, and isn't the player's to change
 - panes, since the board has to go below the folder on a narrow screen, and needs no resizing
-- toasts, since a verdict has to stay beside its two records for as long as it's being read, and the
-  message about a save has to stay until the next one without covering a phone's controls
+- toasts, since a verdict has to stay beside its two records for as long as it's being read, and a
+  message about a save has to stay until one works, without covering a phone's controls
 - tabs on the shelves, since both rooms are meant to be in view at once
 - tooltips and menus, since every control shows its label, and the short lists are plain selects
