@@ -52,7 +52,9 @@ pub view Shelf(on.close) {
     <Racks room={:back} false_wins={@false_wins} on.choose={on.close()}/>
     <footer>
       for state in State.all {
-        <span class="key"><span class="case {state.name}"><Mark state={state}/></span>{state.title}</span>
+        <span class="key">
+          <span class="case {state.name}"><Mark state={state}/></span>{state.title}
+        </span>
       }
       <button
         class="end"
