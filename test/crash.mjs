@@ -22,11 +22,21 @@ async function startAgain(browser) {
   for (const label of ["Shelves", "Start No. 1 again", "Clear my desk"]) await browser.click(label);
 }
 
+// What the page shows of the game, and all that it has stored, which has the seals too.
+function state() {
+  const shown = [...document.querySelectorAll("#top, .board, .unread")].map((it) => it.textContent);
+  const stored = Object.entries(localStorage).filter(([key]) => key.includes("progress"));
+  return JSON.stringify([shown, stored.sort()]);
+}
+
+// Kills the browser two seconds from now, and expects it to reopen just as it was.
 async function crash(browser) {
   await sleep(2000);
+  const last = await browser.run(state);
   await browser.kill();
   await browser.start();
   await browser.visit();
+  await browser.until(`(last) => (${state})() === last`, last);
 }
 
 async function winAndStartAgain(browser) {
@@ -61,13 +71,6 @@ const moves = [
   (browser) => browser.click("Shelves").then(() => browser.click("No. 2, not begun")),
 ];
 
-// What the page shows of the game, and all that it has stored, which has the seals too.
-function state() {
-  const shown = [...document.querySelectorAll("#top, .board, .unread")].map((it) => it.textContent);
-  const stored = Object.entries(localStorage).filter(([key]) => key.includes("progress"));
-  return JSON.stringify([shown, stored.sort()]);
-}
-
 async function crashAfterEachMove(browser, oldSave) {
   await browser.visit("/empty.html");
   await browser.run((text) => localStorage.setItem("progress", text), oldSave);
@@ -79,9 +82,7 @@ async function crashAfterEachMove(browser, oldSave) {
     const before = await browser.run(state);
     await move(browser);
     await browser.until(`(before) => (${state})() !== before`, before);
-    const after = await browser.run(state);
     await crash(browser);
-    await browser.until(`(after) => (${state})() === after`, after);
   }
 }
 
