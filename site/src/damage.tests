@@ -152,3 +152,37 @@ test "the message names every lost game in order, and leaves room to play on a p
   expect tab.texts(css(".unread"))[0].ends_with(words)
   expect not tab.overflows_horizontally(css("html")) and tab.bounding_box(css("main")).y < 370.0
 }
+
+test "each of two damaged texts in turn gets a copy of its own" {
+  set_time_limit(120s)
+  tab = open_with("first bad", area: :unsent)
+  request(tab, "Belancre", 1884)
+  tab.store(:unsent, "progress", "second bad")
+  expect tab.texts(css(".unread")) == ["Something that was saved in this browser couldn't be read."]
+  expect allowance(tab) == "10 requests left"
+  request(tab, "Gullwick", 1900)
+  expect tab.count(css(".unread")) == 0 and allowance(tab) == "9 requests left"
+  expect tab.stored(:unsent, "progress.unread") == "first bad"
+  expect tab.stored(:unsent, "progress.unread.2") == "second bad"
+}
+
+test "with storage full, a damaged old save gets both messages, and loses nothing once there's room" {
+  set_time_limit(120s)
+  tab = open_with(
+    `{"number": 3, "games": [[1, {"pages": [{"town": "belancre", "year": 1884}]}], [2, null]]}`,
+    area: :local,
+  )
+  tab.set_storage_full(true)
+  request(tab, "Zelnograd", 1886)
+  expect tab.has_text(css(".unsaved"), "Your latest moves aren't saved")
+  expect tab.has_text(css(".unread"), "The game for No. 2 was set aside.")
+  tab.set_storage_full(false)
+  request(tab, "Gullwick", 1900)
+  tab.reload()
+  expect tab.count(css(".unsaved, .unread")) == 0
+  expect tab.has_text(css("#top"), "Item No. 3") and allowance(tab) == "8 requests left"
+  tab.click("Shelves")
+  tab.click("No. 1, begun")
+  tab.click("Pages")
+  expect tab.texts(css(".held button")) == ["Belancre, 1884"]
+}

@@ -1,6 +1,6 @@
 import test_tabs { css, open_tab }
 import ./playing {
-  allowance, fill_slip, pin_line, request, return_to_heir, skip_to_wedding, trace_family,
+  allowance, fill_slip, open_at, pin_line, request, return_to_heir, skip_to_wedding, trace_family,
 }
 
 with test_tabs
@@ -35,6 +35,22 @@ test "a flawless search returns the suitcase, tells the story, and closes the ca
   expect tab.has_text(css("#top"), "Item No. 2") and allowance(tab) == "10 requests left"
   tab.click("Shelves")
   expect tab.is_visible("No. 1, returned")
+}
+
+test "a closed case offers no name to pin and no hint, but its pages can still be read" {
+  set_time_limit(120s)
+  tab = open_at(1, 8)
+  for (screen, names) in [("Pages", "td.name"), ("Letters", ".signature")] {
+    tab.click(screen)
+    expect tab.count(css(names)) >= 4 and tab.count(css("{names} button")) == 0
+  }
+
+  tab.click("Help")
+  expect not tab.is_visible("Take a hint")
+  tab.click("Back to the search")
+  fill_slip(tab, "Belancre", "1884")
+  tab.click("Read it again")
+  expect tab.texts(css(".ledger h2")) == ["Belancre, 1884"] and allowance(tab) == "3 requests left"
 }
 
 test "the case can still be won after three wasted requests and two wrong claimants" {

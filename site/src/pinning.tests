@@ -1,5 +1,5 @@
 import test_tabs { BrowserTab, css, open_tab }
-import ./playing { allowance, pick_line, pin_line, request }
+import ./playing { allowance, pick_line, pin_line, request, trace_family }
 
 with test_tabs
 
@@ -61,6 +61,25 @@ test "a blotted line is unproven, until it's pinned through a companion" {
   expect tab.texts(css("dialog h3")) == ["Olga Brannowietz", "Olga Brannowiets"]
   tab.click("Pin them together")
   expect stamp(tab) == ["Pinned"]
+}
+
+test "the heir's own letter is unproven against the child's line, with a reason for each detail" {
+  set_time_limit(180s)
+  tab = open_tab("/")
+  trace_family(tab, to: 5)
+  tab.click("Letters")
+  tab.click("Ruben Branoviets")
+  tab.type("In your chain", "Ruben · Casteluna, 1892")
+  tab.click("Pin them together")
+  expect tab.texts(css(".findings li")) == [
+    "Brannoviets and Branoviets are one name, by the clerks' habits.",
+    "Both were born in 1892.",
+    "There aren't two trades to compare.",
+    "They have no companion in common.",
+  ]
+  expect stamp(tab) == ["Unproven"]
+  expect tab.texts(css(".summary"))
+    == ["What they share also fits 1 namesake. Try a companion's line, or another record."]
 }
 
 test "a line can be compared with any in the chain" {

@@ -32,6 +32,18 @@ test "a page that's already held is free" {
   expect tab.texts(css(".ledger h2")) == ["Thrumley, 1924"]
 }
 
+test "the slip names a town's book, and brings a held page with no requests left, spaces and all" {
+  set_time_limit(180s)
+  tab = open_tab("/")
+  fill_slip(tab, "Belancre", "")
+  expect tab.texts(css(".terms")) == ["Passenger list, kept at Salt Pier."]
+  for year in 1900..=1909 { request(tab, "Gullwick", year) }
+  fill_slip(tab, "Gullwick", " 1903 ")
+  expect tab.texts(css(".terms")) == ["You already have this page, so it's free."]
+  tab.click("Read it again")
+  expect tab.texts(css(".ledger h2")) == ["Gullwick, 1903"] and allowance(tab) == "0 requests left"
+}
+
 test "a year outside the books can't be sent" {
   tab = open_tab("/")
   for year in ["1879", "1925", "soon"] {

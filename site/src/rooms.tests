@@ -74,3 +74,9 @@ test "once all sixty have gone home, no ending leads to the back room" {
   expect tab.count(css(".earned")) == 3 and not tab.is_visible(harder)
   expect tab.is_visible(next) == (from == 1)
 }
+
+test "once the first 200 have all gone home, the back room is the only way on" {
+  set_time_limit(180s)
+  tab = open_with(save_with_wins(200, List.filled_by(200, i => 1 + i)))
+  expect is_on_desk(tab, 200) and tab.is_visible(harder) and not tab.is_visible(next)
+}

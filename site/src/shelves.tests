@@ -1,6 +1,8 @@
 import test_tabs { BrowserTab, css, open_blank_tab, open_tab, role }
 import ./desk { Screen }
-import ./playing { allowance, fill_slip, open_with, pick_line, save_with_wins, trace_family }
+import ./playing {
+  allowance, fill_slip, open_with, pick_line, request, save_with_wins, trace_family,
+}
 
 with test_tabs
 
@@ -54,6 +56,40 @@ test "starting again asks first, and then clears the desk" {
     tab.click(answer)
     expect allowance(tab) == "{left} requests left" and tab.count(css(".board h3")) == cards
   }
+}
+
+test "starting again clears the suitcase that was asked about, though another is on the desk by then" {
+  set_time_limit(120s)
+  tab = open_with(
+    `{"games": [[1, {"pages": [{"town": "belancre", "year": 1884}]}], `
+      + `[2, {"pages": [{"town": "skarhaven", "year": 1885}]}]]}`,
+    area: :unsent,
+  )
+  tab.click("Shelves")
+  tab.click("Start No. 1 again")
+  other = open_tab("/")
+  other.click("Shelves")
+  other.click("No. 2, begun")
+  tab.click("Clear my desk")
+  for either in [tab, other] {
+    expect either.has_text(css("#top"), "Item No. 2") and allowance(either) == "9 requests left"
+    either.click("Shelves")
+    expect either.is_visible("No. 1, not begun") and either.is_visible("No. 2, begun")
+  }
+}
+
+test "the open page goes when another tab starts again, and that tab's next page takes its place" {
+  set_time_limit(120s)
+  tab = open_tab("/")
+  request(tab, "Belancre", 1884)
+  request(tab, "Fontaube", 1886)
+  tab.click(role(:button, "Belancre, 1884"))
+  expect tab.texts(css(".ledger h2")) == ["Belancre, 1884"]
+  other = open_tab("/")
+  for label in ["Shelves", "Start No. 1 again", "Clear my desk"] { other.click(label) }
+  expect tab.is_visible("No pages yet")
+  request(other, "Gullwick", 1900)
+  expect tab.texts(css(".ledger h2")) == ["Gullwick, 1900"] and allowance(tab) == "9 requests left"
 }
 
 test "a save that can't be right is set aside" {
