@@ -1,34 +1,16 @@
 // The game in progress, and what the player is looking at.
 import browser
-import json { Json }
+import json
 import storage
 import widgets/dialog
 import ./rules/atlas { Page }
 import ./rules/deal { CaseNumber, Room }
 import ./rules/evidence { Link, Verdict }
 import ./rules/inquiry { Inquiry }
-import ./rules/population { Mention, Population }
+import ./rules/population { Mention }
+import ./rules/progress { Progress }
 import ./rules/salvage { Salvage }
 import ./rules/save { Save }
-
-// A case is dealt again from its number, so only the player's own moves are saved.
-data Progress { number: CaseNumber = 1, games: Map<Int, Save> = Map() }
-
-Progress is Json
-
-// Every move is made in the game that the newest save leads to, and that game is saved in its
-// place.
-fn Progress.play<R: Owned>(
-  edit self,
-  case_number: Int,
-  people: Population,
-  make_move: pure fn(edit Inquiry) -> R,
-) -> R {
-  var resumed = Inquiry.resume(people, @games.get(case_number) else Save {})
-  outcome = make_move(edit resumed)
-  @games[case_number] = resumed.saved()
-  outcome
-}
 
 pub table Screen | title: Str {
   suitcase       | "Suitcase"
@@ -81,7 +63,7 @@ pub live salvaged: Salvage? = if @slot.is_unreadable {
 live stand_in: Progress? = if @slot.has_failed {
   none
 } else if @salvaged is some(salvaged) {
-  Progress { number: salvaged.number, games: salvaged.games }
+  salvaged.progress
 } else {
   @old_progress
 }

@@ -1,13 +1,11 @@
 // Reads what it can of a saved text that can't be read whole.
 import json
 import ./deal { CaseNumber }
+import ./progress { Progress }
 import ./save { Save }
 
-pub data Salvage {
-  number: CaseNumber = 1,
-  games: Map<Int, Save> = Map(),
-  set_aside: List<Int> = [],
-}
+// `set_aside` has the numbers of the suitcases whose games were lost.
+pub data Salvage { progress: Progress = Progress {}, set_aside: List<Int> = [] }
 
 // One item in the saved list of games, with none for a part that can't be read.
 data Item { number: Int?, game: Save? }
@@ -29,7 +27,8 @@ pub fn Salvage.from_text(text: Str) -> Salvage {
   set_aside = List
     .filled_by(deal.case_count, index => index + 1)
     .filter(number => items.any(item => item.number == number) and not games.has(number))
-  Salvage { number: decoded<CaseNumber>(doc.at("number")) else 1, games, set_aside }
+  on_desk = decoded<CaseNumber>(doc.at("number")) else 1
+  Salvage { progress: Progress { number: on_desk, games }, set_aside }
 }
 
 fn decoded<T: json.Json + Owned>(node: json.Node) -> T? {

@@ -16,11 +16,11 @@ test "each suitcase keeps its last good game, and is named if it had only bad on
 ) {
   games = written.map(it => it.text()).join(", ")
   found = Salvage.from_text("\{\"number\": {on_desk}, \"games\": [{games}]}")
-  expect found.number == if 1 <= on_desk <= 260 { on_desk } else { 1 }
+  expect found.progress.number == if 1 <= on_desk <= 260 { on_desk } else { 1 }
   var lost = List<Int>()
   for number in 1..=4 {
     own = written.filter(it => it.number == number)
-    expect found.games.get(number) == own.last_where(it => not it.is_spoiled)?.game
+    expect found.progress.games.get(number) == own.last_where(it => not it.is_spoiled)?.game
     if not own.is_empty() and own.all(it => it.is_spoiled) { lost.push(number) }
   }
 
@@ -37,6 +37,8 @@ test "the games are kept whatever is wrong with the text around them" {
   found = Salvage.from_text(
     `{"games": [[2, {"pages": [{"town": "belancre", "year": 1884}]}]], ` + rest + "}"
   )
-  expect found.number == 1 and found.games.size == 1 and found.set_aside.is_empty()
-  expect found.games[2].pages == [Page { town: :belancre, year: 1884 }]
+  expect found.progress.number == 1
+    and found.progress.games.size == 1
+    and found.set_aside.is_empty()
+  expect found.progress.games[2].pages == [Page { town: :belancre, year: 1884 }]
 }
