@@ -1,6 +1,8 @@
 import widgets/dialog
 import widgets/tabs
 import ./desk { Screen }
+import ./hand
+import ./saving
 import ./views/advice { OutOfRequests }
 import ./views/board { Board }
 import ./views/clerk_list { ClerkList }
@@ -20,13 +22,13 @@ view Page() {
     <SharedArt/>
     <Masthead/>
     <Unsaved/>
-    if desk.salvaged is some(salvaged) { <Unread set_aside={salvaged.set_aside}/> }
+    if saving.salvaged is some(salvaged) { <Unread set_aside={salvaged.set_aside}/> }
     <div class="desk">
       <main><Folder/></main>
       <Board/>
     </div>
     <dialog.ConfirmDialog/>
-    if desk.candidate is some(mention) { <Comparison picked={mention}/> }
+    if hand.candidate is some(mention) { <Comparison picked={mention}/> }
   </div>
 }
 

@@ -1,6 +1,7 @@
 // The dialog in which two lines are laid side by side, and pinned together.
 import widgets/dialog
 import ../desk
+import ../hand
 import ../rules/evidence { Link, Verdict }
 import ../rules/population { Mention }
 import ./details { AgeOf, TradeOf }
@@ -34,7 +35,7 @@ pub view Comparison(picked: Mention) {
     id="comparison"
     class="comparison"
     aria-labelledby="question"
-    on.close={desk.put_down()}
+    on.close={hand.put_down()}
   >
     <h2 id="question">"Are these the same person?"</h2>
     <div class="pair" class.joined={@is_pinned}>
@@ -70,7 +71,7 @@ pub view Comparison(picked: Mention) {
       }
     </div>
     <footer>
-      <button on.click={desk.put_down()}>"Close"</button>
+      <button on.click={hand.put_down()}>"Close"</button>
       if @is_pinned {
         <button class="primary" on.click={desk.go_on()}>{way_on(desk.next_screen)}</button>
       }

@@ -1,5 +1,6 @@
 // The parts of a record that several views show.
 import ../desk
+import ../hand
 import ../rules/clerks { Clerk }
 import ../rules/population { Mention }
 import ../rules/records { Line }
@@ -11,7 +12,7 @@ pub view Name(mention: Mention, line: Line) {
   } else if desk.game.is_solved() {
     {line.name()}
   } else {
-    <button class="plain name" aria-haspopup="dialog" on.click={desk.pick_up(mention)}>
+    <button class="plain name" aria-haspopup="dialog" on.click={hand.pick_up(mention)}>
       {line.name()}
     </button>
   }
