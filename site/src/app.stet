@@ -1,8 +1,9 @@
 import widgets/dialog
 import widgets/tabs
-import ./desk { Screen }
+import ./desk
 import ./hand
 import ./saving
+import ./screens { Screen }
 import ./views/advice { OutOfRequests }
 import ./views/board { Board }
 import ./views/clerk_list { ClerkList }
@@ -38,8 +39,8 @@ view Folder() {
     class="folder-tabs"
     aria-label="The case file"
     items={Screen.all}
-    selected={desk.screen}
-    on.select={desk.show(value)}
+    selected={screens.current}
+    on.select={screens.show(value)}
   >
     view label(screen) { {screen.title} }
   </tabs.Tabs>
@@ -50,7 +51,7 @@ view Folder() {
 }
 
 view OpenScreen() {
-  match desk.screen {
+  match screens.current {
     :suitcase => if desk.game.is_solved() { <Ending/> } else { <Suitcase/> }
     :map => <MapRoom/>
     :pages => <ReadingRoom/>

@@ -1,8 +1,8 @@
 import test_tabs { BrowserTab, css, open_blank_tab, open_tab, role }
-import ./desk { Screen }
 import ./playing {
   allowance, fill_slip, open_with, pick_line, request, save_with_wins, trace_family,
 }
+import ./screens { Screen }
 
 with test_tabs
 

@@ -1,7 +1,7 @@
 // What the page says while moves can't be saved.
 import test_tabs { BrowserTab, css, open_tab, role }
-import ./desk { Screen }
 import ./playing { allowance, pin_line, request, return_to_heir, trace_family }
+import ./screens { Screen }
 
 with test_tabs
 

@@ -1,6 +1,7 @@
 // How to play, and the archivist's hints.
 import widgets/dialog
 import ../desk
+import ../moves
 import ../rules/hints
 import ../rules/inquiry { Inquiry }
 import ./unsaved { Unsaved }
@@ -34,7 +35,7 @@ pub view Help(on.close) {
   }
 
   fn ask() {
-    @hinted_game = desk.note_hint()
+    @hinted_game = moves.note_hint()
     Window.focus("hint")
   }
 
@@ -64,6 +65,6 @@ pub view Help(on.close) {
 pub view OutOfRequests() {
   <div class="spent" role="status">
     <p>"That was your last request. You can still pin from your pages and the letters."</p>
-    <button on.click={desk.start_again()}>"Start again"</button>
+    <button on.click={moves.start_again()}>"Start again"</button>
   </div>
 }

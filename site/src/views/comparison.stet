@@ -2,8 +2,10 @@
 import widgets/dialog
 import ../desk
 import ../hand
+import ../moves
 import ../rules/evidence { Link, Verdict }
 import ../rules/population { Mention }
+import ../screens
 import ./details { AgeOf, TradeOf }
 import ./ruling { Ruling }
 import ./unsaved { Unsaved }
@@ -27,7 +29,7 @@ pub view Comparison(picked: Mention) {
   }
 
   fn pin() {
-    @verdict = desk.pin(@link)
+    @verdict = moves.pin(@link)
     Window.focus("ruling")
   }
 
@@ -73,13 +75,13 @@ pub view Comparison(picked: Mention) {
     <footer>
       <button on.click={hand.put_down()}>"Close"</button>
       if @is_pinned {
-        <button class="primary" on.click={desk.go_on()}>{way_on(desk.next_screen)}</button>
+        <button class="primary" on.click={screens.go_on()}>{way_on(screens.onward)}</button>
       }
     </footer>
   </dialog.Dialog>
 }
 
-table way_on(screen: desk.Screen) -> Str {
+table way_on(screen: screens.Screen) -> Str {
   :suitcase => "Return the suitcase"
   :letters  => "Read the letters"
   else      => "Follow the lead"

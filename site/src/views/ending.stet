@@ -1,6 +1,7 @@
 // The last screen: the suitcase is open, and the family's story is told.
 import icons { Icon }
 import ../desk
+import ../moves
 import ../rules/atlas
 import ../rules/household { Household }
 import ../rules/story { Seal }
@@ -20,12 +21,12 @@ pub view Ending() {
       <Seals/>
       <div class="onward">
         if desk.next_number is some(next) {
-          <button class="primary" on.click={desk.take_down(next)}>
+          <button class="primary" on.click={moves.take_down(next)}>
             "Take down the next suitcase"
           </button>
         }
         if desk.room == :front and desk.unreturned(:back).first() is some(harder) {
-          <button on.click={desk.take_down(harder)}>"Try the back room"</button>
+          <button on.click={moves.take_down(harder)}>"Try the back room"</button>
         }
       </div>
     </section>

@@ -1,6 +1,7 @@
 // Where the player chooses a town and a year, and spends a request on them.
 import extra/zoomable { Zoomable }
 import ../desk
+import ../moves
 import ../rules/atlas { Country, Page, Town, Year }
 import ../rules/leads { Landmark }
 import ./chart { Chart, Legend }
@@ -34,7 +35,7 @@ task clear_old_slip {
 fn send_slip() {
   page = @wanted else return
   if not @can_send { return }
-  desk.request(page)
+  moves.request(page)
   clear_slip()
 }
 

@@ -1,12 +1,13 @@
 // The pages that the player has requested.
 import ../desk
+import ../screens
 import ./ledger { Ledger }
 
 pub view ReadingRoom() {
-  if desk.open_page is some(open) {
+  if screens.open_page is some(open) {
     <div class="held" role="group" aria-label="Your pages">
       for page in desk.game.pages key page.title() {
-        <button class="small" aria-pressed={page == open} on.click={desk.turn_to(page)}>
+        <button class="small" aria-pressed={page == open} on.click={screens.turn_to(page)}>
           {page.title()}
         </button>
       }
@@ -19,7 +20,7 @@ pub view ReadingRoom() {
     <div class="empty">
       <h2>"No pages yet"</h2>
       <p>"The pages that you request are kept here, and reading one again is free."</p>
-      <button class="primary" on.click={desk.go_to(:map)}>"Choose a town and a year"</button>
+      <button class="primary" on.click={screens.go_to(:map)}>"Choose a town and a year"</button>
     </div>
   }
 }

@@ -2,6 +2,7 @@
 import icons { Icon }
 import widgets/dialog
 import ../desk
+import ../moves
 import ../rules/deal { Room }
 import ../rules/inquiry { Inquiry }
 import ../rules/save { Save }
@@ -59,7 +60,7 @@ pub view Shelf(on.close) {
       <button
         class="end"
         on.click={
-          desk.start_again()
+          moves.start_again()
           on.close()
         }
       >
@@ -81,7 +82,7 @@ view Racks(room: Room, false_wins: Set<Int>, on.choose) {
         aria-pressed={number == desk.number}
         autofocus={number == desk.number}
         on.click={
-          desk.take_down(number)
+          moves.take_down(number)
           on.choose()
         }
       >

@@ -2,6 +2,7 @@
 import ../desk
 import ../rules/inquiry
 import ../rules/labels
+import ../screens
 import ./suitcase_art { SuitcaseArt }
 
 pub view Suitcase() {
@@ -29,7 +30,7 @@ pub view Suitcase() {
         <div><dt class="kicker">{labels.title(label)}</dt><dd>{label.text()}</dd></div>
       }
     </dl>
-    <button class="primary" on.click={desk.go_to(desk.next_screen)}>
+    <button class="primary" on.click={screens.go_to(screens.onward)}>
       if desk.game.pages.is_empty() { "Begin the search" } else { "Go on with the search" }
     </button>
   </div>
