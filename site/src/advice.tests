@@ -1,9 +1,9 @@
-import json
 import test_tabs { BrowserTab, css, open_tab }
 import ./playing { allowance, request, return_to_heir, skip_to_wedding, trace_family }
 import ./rules/case
 import ./rules/deal
 import ./rules/hints
+import ./sample_saves { save_of }
 
 with test_tabs
 
@@ -82,8 +82,7 @@ test "whatever another tab saves, a hint that shows is right for that game, and 
   tab = open_tab("/")
   tab.click("Help")
   tab.click("Take a hint")
-  games = "[[{number}, {json.encode(game.saved())}]]"
-  tab.store(:unsent, "progress", "\{\"number\": {number}, \"games\": {games}}")
+  tab.store(:unsent, "progress", save_of(number, [(number, game.saved())]))
   if tab.is_visible(css("#hint")) {
     expect is_paid and not game.is_solved()
   } else if not game.is_solved() {
@@ -96,7 +95,7 @@ test "whatever another tab saves, a hint that shows is right for that game, and 
 test "a tab that hasn't heard of a new suitcase gets no free hint for it" {
   tab = open_tab("/")
   tab.click("Help")
-  tab.store(:unsent, "progress", `{"number": 2}`, is_heard: false)
+  tab.store(:unsent, "progress", save_of(2), is_heard: false)
   tab.click("Take a hint")
   expect tab.has_text(css("#top"), "Item No. 2") and tab.count(css("#hint")) == 0
 }

@@ -1,9 +1,10 @@
 // Playing Nos. 201, 202 and 203 on the page.
 import test_tabs { BrowserTab, css }
-import ./playing { allowance, open_at, open_with, pick_line, pin_line, request, save_with_wins }
+import ./playing { allowance, pick_line, pin_line, request }
 import ./rules/atlas { Page }
 import ./rules/deal
 import ./rules/household
+import ./sample_saves { open_at, open_with, save_of, save_with_wins }
 
 with test_tabs
 
@@ -50,7 +51,7 @@ fn pin_letter(tab: BrowserTab, position: Int) {
 test "No. 201 is won with every seal, whichever year is tried first" {
   set_time_limit(240s)
   (is_wrong_first, left) = each((true, "1 request left"), (false, "3 requests left"))
-  tab = open_with(`{"number": 201}`)
+  tab = open_with(save_of(201))
   trace_steps(tab, no_201, is_wrong_first: is_wrong_first)
   pin_letter(tab, 2)
   tab.click("Return the suitcase")
@@ -64,7 +65,7 @@ test "No. 201 is won with every seal, whichever year is tried first" {
 
 test "No. 202 follows the sibling, and its three records and their pages outlast a reload" {
   set_time_limit(180s)
-  tab = open_with(`{"number": 202}`)
+  tab = open_with(save_of(202))
   trace_steps(tab, no_202[..1])
   expect tab.texts(css(".gap, .tally")) == ["Wanted: Marriage register", "7 links to the heir"]
   trace_steps(tab, no_202[1..])
@@ -139,7 +140,7 @@ test "no page in any case is longer than the fullest, whose every line a phone c
     longest = max(longest, lines.values().max() else 0)
   }
 
-  tab = open_with(`{"number": 256}`)
+  tab = open_with(save_of(256))
   tab.resize(360, 740)
   request(tab, "Abbotsmere", 1885)
   names = tab.texts(css("td.name"))

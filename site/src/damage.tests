@@ -1,9 +1,10 @@
 // Saves in which good games lie on either side of a bad one.
 import json
 import test_tabs { BrowserTab, TabStorageArea, css, open_tab }
-import ./playing { allowance, open_with, pick_line, pin_line, request }
+import ./playing { allowance, pick_line, pin_line, request }
 import ./rules/atlas { Page }
 import ./rules/save { Save }
+import ./sample_saves { games_in, open_with, save_of }
 
 with test_tabs
 
@@ -32,7 +33,7 @@ fn save_with(fault: Str) -> Text {
 }
 
 fn stored_games(tab: BrowserTab) -> Map<Int, Save> {
-  json.parse(tab.stored(:unsent, "progress") else "").at("games").decode<Map<Int, Save>>()
+  games_in(tab.stored(:unsent, "progress") else "")
 }
 
 fn take_hint(tab: BrowserTab) {
@@ -60,7 +61,7 @@ test "whatever is wrong with one game, and whenever a tab meets it, the others a
   is_open_first = arrival is :heard | :unheard
   tab = if is_open_first { open_tab("/") } else { open_with(save, area: area) }
   if is_open_first {
-    tab.store(area, "progress", `{"number": 3}`)
+    tab.store(area, "progress", save_of(3))
     tab.store(area, "progress", save, is_heard: arrival == :heard)
   }
 
@@ -147,7 +148,7 @@ test "the message names every lost game in order, and leaves room to play on a p
     ([9, 2, 5], "The games for No. 2, No. 5 and No. 9 were set aside."),
     (List.filled_by(260, i => i + 1), "No. 258, No. 259 and No. 260 were set aside."),
   )
-  tab = open_with(`{"games": [` + numbers.map(it => "[{it}, null]").join(", ") + "]}")
+  tab = open_with(`{"games": [` + numbers.map(it => "[{it}, null]").join(", ") + "]}", area: :local)
   tab.resize(360, 740)
   expect tab.texts(css(".unread"))[0].ends_with(words)
   expect not tab.overflows_horizontally(css("html")) and tab.bounding_box(css("main")).y < 370.0
@@ -155,7 +156,7 @@ test "the message names every lost game in order, and leaves room to play on a p
 
 test "each of two damaged texts in turn gets a copy of its own" {
   set_time_limit(120s)
-  tab = open_with("first bad", area: :unsent)
+  tab = open_with("first bad")
   request(tab, "Belancre", 1884)
   tab.store(:unsent, "progress", "second bad")
   expect tab.texts(css(".unread")) == ["Something that was saved in this browser couldn't be read."]

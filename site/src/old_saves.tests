@@ -1,11 +1,11 @@
 // Saves that an earlier release left in the area :local.
 import test_tabs { BrowserTab, css, open_tab }
-import ./playing { allowance, open_with, pin_line, request }
+import ./playing { allowance, pin_line, request }
+import ./sample_saves { first_release, game_at, holding, open_with, save_of, won }
 
 with test_tabs
 
-const first_release: Str = embed "saves/first_release.json"
-const landing = `{"games": [[1, {"pages": [{"town": "belancre", "year": 1884}]}]]}`
+fn landing() -> Text { save_of(1, [(1, holding(:belancre, 1884))]) }
 
 fn choose(tab: BrowserTab, labels: [Str]) {
   for label in labels { tab.click(label) }
@@ -18,7 +18,7 @@ fn has_first_win(tab: BrowserTab) -> Bool {
 
 test "the first release's win carries over, and doesn't come back once it's started again" {
   set_time_limit(120s)
-  tab = open_with(first_release)
+  tab = open_with(first_release, area: :local)
   expect has_first_win(tab) and tab.stored_keys(:unsent).is_empty()
   tab.click("Take down the next suitcase")
   request(tab, "Skarhaven", 1885)
@@ -32,9 +32,23 @@ test "the first release's win carries over, and doesn't come back once it's star
   expect tab.stored(:local, "progress") == first_release
 }
 
+test "a save of either room opens as today's kind does, and the first move carries all of it over" {
+  set_time_limit(120s)
+  save = each(
+    save_of(256),
+    save_of(140, [(140, game_at(140, 5))]),
+    save_of(203, [(1, won(1)), (203, game_at(203, 3)), (260, won(260))]),
+  )
+  (tab, todays) = (open_with(save, area: :local), open_with(save, browser: "today"))
+  expect tab.screen() == todays.screen()
+  for either in [tab, todays] { request(either, "Gullwick", 1880) }
+  expect tab.screen() == todays.screen()
+  expect tab.stored(:unsent, "progress") == (todays.stored(:unsent, "progress") else "nothing")
+}
+
 test "a first move is saved, though it leaves just what an empty browser has" {
   set_time_limit(120s)
-  tab = open_with(`{"number": 2}`)
+  tab = open_with(save_of(2), area: :local)
   if each(false, true) {
     tab.set_storage_full(true)
     choose(tab, ["Shelves", "No. 1, not begun"])
@@ -50,7 +64,7 @@ test "a first move is saved, though it leaves just what an empty browser has" {
 
 test "a pin can carry a game over, and its verdict stays on show" {
   set_time_limit(120s)
-  tab = open_with(landing)
+  tab = open_with(landing(), area: :local)
   other = open_tab("/")
   tab.click("Pages")
   pin_line(tab, 5)
@@ -62,7 +76,7 @@ test "a pin can carry a game over, and its verdict stays on show" {
 
 test "with storage full, an old game is still shown, and is carried over once there's room" {
   set_time_limit(120s)
-  tab = open_with(first_release)
+  tab = open_with(first_release, area: :local)
   tab.set_storage_full(true)
   tab.reload()
   expect has_first_win(tab) and tab.count(css(".unsaved")) == 0
@@ -80,8 +94,8 @@ test "with storage full, an old game is still shown, and is carried over once th
 
 test "an old text never stands in for a newer one, even one that's damaged" {
   set_time_limit(120s)
-  (newer, left, messages) = each((landing, 9, 0), ("not a save", 10, 1))
-  tab = open_with(each(first_release, "nor is this"))
+  (newer, left, messages) = each((landing(), 9, 0), ("not a save", 10, 1))
+  tab = open_with(each(first_release, "nor is this"), area: :local)
   tab.store(:unsent, "progress", newer)
   expect allowance(tab) == "{left} requests left" and tab.count(css(".unread")) == messages
 }

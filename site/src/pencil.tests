@@ -1,12 +1,9 @@
 // The pencil marks beside blots.
 import test_tabs { BrowserTab, css, open_tab, role }
-import ./playing {
-  allowance, open_at, open_with, pick_line, pin_line, request, return_to_heir, trace_family,
-}
+import ./playing { allowance, pick_line, pin_line, request, return_to_heir, trace_family }
+import ./sample_saves { first_release, open_at, open_with, save_of }
 
 with test_tabs
-
-const first_release: Str = embed "saves/first_release.json"
 
 fn on_page(tab: BrowserTab) -> List<Text> { tab.texts(css(".ledger .pencil")) }
 
@@ -55,7 +52,7 @@ test "each age is for its own year, strangers' blots stay bare, and no seal is l
 test "in No. 202, Ada's trade waits for a record that gives it, whether later or earlier" {
   set_time_limit(120s)
   (town, year, line) = each(("Casteluna", 1889, 5), ("Marisola", 1883, 3))
-  tab = open_with(`{"number": 202}`)
+  tab = open_with(save_of(202))
   request(tab, "San Ivaro", 1887)
   pin_line(tab, 9)
   tab.click("Close")
@@ -122,7 +119,7 @@ test "a pin that would rest on a mark is unproven, and the page says why" {
 
 test "a mark that a pin brings is shown at once, but isn't among that pin's reasons" {
   set_time_limit(120s)
-  tab = open_with(`{"number": 219}`)
+  tab = open_with(save_of(219))
   request(tab, "Kirkallow", 1888)
   pin_line(tab, 9)
   tab.click("Close")
@@ -145,7 +142,7 @@ fn expect_room(tab: BrowserTab, holder: Str, writing: Str) {
 
 test "the first release's save has three marks, which fit a phone and go at a fresh start" {
   set_time_limit(120s)
-  tab = open_with(first_release)
+  tab = open_with(first_release, area: :local)
   tab.resize(360, 740)
   expect tab.is_visible("Returned to Ruben Branoviets") and tab.count(css(".earned")) == 2
   expect on_board(tab) == ["hatter", "29", "30"]

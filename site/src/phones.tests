@@ -1,9 +1,9 @@
 // The evidence on small screens.
-import json
 import test_tabs { BoundingBox, BrowserTab, css, role }
-import ./playing { open_at, open_with, request }
+import ./playing { request }
 import ./rules/deal
 import ./rules/save { Save }
+import ./sample_saves { game_at, open_at, open_with, save_of }
 
 with test_tabs
 
@@ -63,12 +63,8 @@ test "each of a family's ledgers is whole at any width, pinned or not" {
   (number, is_pinned) = (each(samples), each(true, false))
   puzzle = deal.deal(number)
   pages = puzzle.family().stops.map(stop => stop.page)
-  tab = if is_pinned {
-    open_at(number, 7)
-  } else {
-    open_with("\{\"number\": {number}, \"games\": [[{number}, {json.encode(Save { pages })}]]}")
-  }
-
+  game = if is_pinned { game_at(number, 7) } else { Save { pages } }
+  tab = open_with(save_of(number, [(number, game)]))
   tab.click("Pages")
   for page in pages {
     tab.click(role(:button, page.title()))

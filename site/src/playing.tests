@@ -1,36 +1,5 @@
 // Steps that the page tests share. They play suitcase No. 1, which is Bruno Brannowietz's.
-import json
-import test_tabs { BrowserTab, TabStorageArea, css, open_blank_tab }
-import ./rules/case
-import ./rules/deal
-
-// The page saves in :unsent, and earlier releases saved in :local.
-pub fn open_with(save: Str, area: TabStorageArea = :local) -> BrowserTab {
-  tab = open_blank_tab()
-
-  // A test can reach :unsent only through a page that's open.
-  if area == :unsent { tab.visit("/") }
-  tab.store(area, "progress", save)
-  tab.visit("/")
-  tab
-}
-
-// A save with this suitcase on the desk, and a win for each of those that were `returned`.
-pub fn save_with_wins(on_desk: Int, returned: [Int]) -> Text {
-  games = returned.map(number => {
-    puzzle = deal.deal(number)
-    "[{number}, {json.encode(case.follow(puzzle.people, puzzle.true_chain).saved())}]"
-  })
-
-  "\{\"number\": {on_desk}, \"games\": [{games.join(", ")}]}"
-}
-
-// Opens a suitcase whose first records are pinned already.
-pub fn open_at(number: Int, pinned: Size) -> BrowserTab {
-  puzzle = deal.deal(number)
-  game = json.encode(case.follow(puzzle.people, puzzle.true_chain[..pinned]).saved())
-  open_with("\{\"number\": {number}, \"games\": [[{number}, {game}]]}")
-}
+import test_tabs { BrowserTab, css }
 
 pub fn fill_slip(tab: BrowserTab, town: Str, year: Str) {
   tab.click("Map")

@@ -1,10 +1,10 @@
 // Getting to the back room, and from one suitcase to the next.
 import test_tabs { BrowserTab, css, open_tab }
-import ./playing { allowance, open_with, save_with_wins }
+import ./playing { allowance }
+import ./sample_saves { first_release, open_with, save_with_wins }
 
 with test_tabs
 
-const first_release: Str = embed "saves/first_release.json"
 const next = "Take down the next suitcase"
 const harder = "Try the back room"
 
@@ -50,7 +50,7 @@ test "a phone shows the back room's first suitcase with no scrolling, and can re
 test "the first release's win leads on to No. 2, or to No. 201" {
   set_time_limit(120s)
   (button, number) = each((next, 2), (harder, 201))
-  tab = open_with(first_release)
+  tab = open_with(first_release, area: :local)
   tab.resize(360, 740)
   expect tab.is_visible("Returned to Ruben Branoviets") and tab.count(css(".earned")) == 2
   expect not tab.overflows_horizontally(css("html"))

@@ -1,26 +1,37 @@
 import test_tabs { BrowserTab, TabStorageArea, css, open_blank_tab, wait }
-import ./playing { allowance, open_with, request, save_with_wins, trace_family }
+import ./playing { allowance, request, trace_family }
+import ./rules/save { Save }
+import ./sample_saves {
+  first_release, forged_win, games_in, open_with, save_of, save_with_wins, won,
+}
 
 with test_tabs
 
-const first_release: Str = embed "saves/first_release.json"
-const forged_win: Str = embed "saves/forged_win.json"
-
 test "a game that was won in the first release is still won, with the same seals" {
-  tab = open_with(first_release)
+  tab = open_with(first_release, area: :local)
   expect tab.is_visible("Returned to Ruben Branoviets") and allowance(tab) == "3 requests left"
   expect tab.count(css(".board h3")) == 9
   expect tab.texts(css(".earned .title")) == ["No request wasted", "No pin refused"]
 }
 
+// The other tests make their saves with the page's own encoder, so this one writes the text out.
+test "a save has just the number on the desk and the player's moves, and any part may be left out" {
+  tab = open_with(each(`{}`, `{"number": 1}`, `{"games": [[1, {}]]}`))
+  expect tab.count(css(".unread")) == 0
+  request(tab, "Belancre", 1884)
+  expect tab.stored(:unsent, "progress")
+    == `{"number":1,"games":[[1,{"pages":[{"town":"belancre","year":1884}],`
+      + `"links":[],"has_blundered":false,"was_helped":false}]]}`
+}
+
 test "a seal that a saved game has lost stays lost" {
-  tab = open_with(first_release.replace(`"has_blundered": false`, `"has_blundered": true`))
+  tab = open_with(save_of(1, [(1, Save { ..games_in(first_release)[1], has_blundered: true })]))
   expect tab.texts(css(".earned .title")) == ["No request wasted"]
 }
 
 test "a saved link from a stranger's suitcase to the heir's letter wins nothing" {
   set_time_limit(120s)
-  tab = open_with(forged_win, area: :unsent)
+  tab = open_with(forged_win)
   expect not tab.is_visible("Returned to Ruben Branoviets") and tab.is_visible("Begin the search")
   trace_family(tab, to: 1)
   tab.reload()
@@ -32,7 +43,7 @@ test "a saved link from a stranger's suitcase to the heir's letter wins nothing"
 
 test "the shelves show another suitcase as returned only if its chain holds" {
   (save, label) = each((first_release, "No. 1, returned"), (forged_win, "No. 1, not begun"))
-  tab = open_with(save.replace(`"number": 1`, `"number": 2`))
+  tab = open_with(save_of(2, [(1, games_in(save)[1])]))
   expect tab.has_text(css("#top"), "Item No. 2")
   tab.click("Shelves")
   wait(1s)
@@ -58,7 +69,7 @@ fn notice(tab: BrowserTab) -> List<Text> { tab.texts(css(".unread")) }
 test "a game that can't be read is set aside alone, with a message that goes at the next save" {
   set_time_limit(120s)
   save = first_release.replace("}]]}", "}], [2, {too_late}]]}")
-  tab = open_with(save, area: :unsent)
+  tab = open_with(save)
   expect tab.is_visible("Returned to Ruben Branoviets")
   expect tab.texts(css(".earned .title")) == ["No request wasted", "No pin refused"]
   expect notice(tab) == ["{unread} The game for No. 2 was set aside."]
@@ -75,7 +86,7 @@ test "a game that can't be read is set aside alone, with a message that goes at 
 }
 
 test "if the number on the desk can't be read, No. 1 opens with its game" {
-  tab = open_with(`{"number": 999, "games": [[1, ` + landing + "]]}")
+  tab = open_with(`{"number": 999, "games": [[1, ` + landing + "]]}", area: :local)
   expect tab.has_text(css("#top"), "Item No. 1") and allowance(tab) == "9 requests left"
   tab.click("Pages")
   expect tab.texts(css(".ledger h2")) == ["Belancre, 1884"] and notice(tab) == [unread]
@@ -98,21 +109,21 @@ test "there's no message for an empty browser, a sound save, or a move that the 
 test "No. 260 can be on the desk, but No. 261 can't" {
   set_time_limit(120s)
   (saved, opened, message) = each((260, 260, ""), (261, 1, unread))
-  tab = open_with("\{\"number\": {saved}}")
+  tab = open_with("\{\"number\": {saved}}", area: :local)
   expect tab.texts(css("#top hgroup p")) == ["Lost Property Office, 1931 · Item No. {opened}"]
   expect notice(tab).join("") == message
 }
 
 test "a back-room game that can't be read is set aside like any other" {
   set_time_limit(120s)
-  tab = open_with(first_release.replace("}]]}", "}], [230, {too_late}]]}"))
+  tab = open_with(first_release.replace("}]]}", "}], [230, {too_late}]]}"), area: :local)
   expect tab.is_visible("Returned to Ruben Branoviets")
   expect notice(tab) == ["{unread} The game for No. 230 was set aside."]
 }
 
 test "the shelves judge a back-room win like any other" {
   set_time_limit(120s)
-  tab = open_with(save_with_wins(1, [201, 260]).replace("[201, ", "[202, "))
+  tab = open_with(save_of(1, [(202, won(201)), (260, won(260))]))
   tab.click("Shelves")
   wait(1s)
   expect tab.is_visible("No. 202, begun") and tab.is_visible("No. 260, returned")

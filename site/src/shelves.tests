@@ -1,7 +1,8 @@
 import test_tabs { BrowserTab, css, open_blank_tab, open_tab, role }
-import ./playing {
-  allowance, fill_slip, open_with, pick_line, request, save_with_wins, trace_family,
-}
+import ./playing { allowance, fill_slip, pick_line, request, trace_family }
+import ./rules/atlas { Page }
+import ./rules/save { Save }
+import ./sample_saves { holding, open_with, save_of, won }
 import ./screens { Screen }
 
 with test_tabs
@@ -25,11 +26,11 @@ type Leftover = slip | open_page | comparison
 
 test "a suitcase looks as it would in a new tab, whatever was left out from the last one" {
   set_time_limit(120s)
-  tab = open_tab("/")
+  game = Save {
+    pages: [Page { town: :belancre, year: 1884 }, Page { town: :gullwick, year: 1900 }],
+  }
 
-  // Both suitcases hold these pages.
-  pages = `{"pages": [{"town": "belancre", "year": 1884}, {"town": "gullwick", "year": 1900}]}`
-  tab.store(:local, "progress", `{"games": [[1, ` + pages + "], [2, " + pages + "]]}")
+  tab = open_with(save_of(1, [(1, game), (2, game)]))
   tab.click("Pages")
   match each(Leftover.all) {
     :slip => fill_slip(tab, "Fontaube", "1886")
@@ -60,11 +61,7 @@ test "starting again asks first, and then clears the desk" {
 
 test "starting again clears the suitcase that was asked about, though another is on the desk by then" {
   set_time_limit(120s)
-  tab = open_with(
-    `{"games": [[1, {"pages": [{"town": "belancre", "year": 1884}]}], `
-      + `[2, {"pages": [{"town": "skarhaven", "year": 1885}]}]]}`,
-    area: :unsent,
-  )
+  tab = open_with(save_of(1, [(1, holding(:belancre, 1884)), (2, holding(:skarhaven, 1885))]))
   tab.click("Shelves")
   tab.click("Start No. 1 again")
   other = open_tab("/")
@@ -110,9 +107,9 @@ fn mark_on(tab: BrowserTab, suitcase: Str) -> List<Text?> {
 
 test "in both rooms, on the desk or not, a suitcase has the mark of its own entry in the key alone" {
   set_time_limit(120s)
-  begun = `{"pages": [{"town": "belancre", "year": 1884}]}`
-  wins = save_with_wins(each(4, 258, 259, 260), [1, 258])
-  tab = open_with(wins.replace("[[", "[[2, {begun}], [259, {begun}], ["))
+  begun = holding(:belancre, 1884)
+  games = [(2, begun), (259, begun), (1, won(1)), (258, won(258))]
+  tab = open_with(save_of(each(4, 258, 259, 260), games))
   tab.resize(320, 640)
   tab.click("Shelves")
   titles = tab.texts(css(".key"))

@@ -1,6 +1,7 @@
 // What a verdict's first reason says of two spellings.
 import test_tabs { BrowserTab, css, open_tab }
-import ./playing { open_at, pick_line, request, skip_to_wedding }
+import ./playing { pick_line, request, skip_to_wedding }
+import ./sample_saves { open_at }
 
 with test_tabs
 
