@@ -1,7 +1,5 @@
 import test_tabs { css, open_tab }
-import ./playing {
-  allowance, fill_slip, pin_line, request, return_to_heir, skip_to_wedding, trace_family,
-}
+import ./playing { allowance, fill_slip, pin_line, request, return_to_heir, skip_to_wedding, trace_family }
 import ./sample_saves { open_at }
 
 with test_tabs

@@ -1,11 +1,9 @@
-// Saves that an earlier release left in the area :local.
+// Sound saves that an earlier release left in the area :local. damage.tests has the rest.
 import test_tabs { BrowserTab, css, open_tab }
 import ./playing { allowance, pin_line, request }
 import ./sample_saves { first_release, game_at, holding, open_with, save_of, won }
 
 with test_tabs
-
-fn landing() -> Text { save_of(1, [(1, holding(:belancre, 1884))]) }
 
 fn choose(tab: BrowserTab, labels: [Str]) {
   for label in labels { tab.click(label) }
@@ -64,7 +62,7 @@ test "a first move is saved, though it leaves just what an empty browser has" {
 
 test "a pin can carry a game over, and its verdict stays on show" {
   set_time_limit(120s)
-  tab = open_with(landing(), area: :local)
+  tab = open_with(save_of(1, [(1, holding(:belancre, 1884))]), area: :local)
   other = open_tab("/")
   tab.click("Pages")
   pin_line(tab, 5)
@@ -90,12 +88,4 @@ test "with storage full, an old game is still shown, and is carried over once th
   expect has_first_win(tab)
   choose(tab, ["Shelves", "No. 2, begun"])
   expect allowance(tab) == "9 requests left"
-}
-
-test "an old text never stands in for a newer one, even one that's damaged" {
-  set_time_limit(120s)
-  (newer, left, messages) = each((landing(), 9, 0), ("not a save", 10, 1))
-  tab = open_with(each(first_release, "nor is this"), area: :local)
-  tab.store(:unsent, "progress", newer)
-  expect allowance(tab) == "{left} requests left" and tab.count(css(".unread")) == messages
 }

@@ -1,4 +1,4 @@
-import test_tabs { BrowserTab, css, open_blank_tab, open_tab, role }
+import test_tabs { BrowserTab, css, open_tab, role }
 import ./playing { allowance, fill_slip, pick_line, request, trace_family }
 import ./rules/atlas { Page }
 import ./rules/save { Save }
@@ -87,13 +87,6 @@ test "the open page goes when another tab starts again, and that tab's next page
   expect tab.is_visible("No pages yet")
   request(other, "Gullwick", 1900)
   expect tab.texts(css(".ledger h2")) == ["Gullwick, 1900"] and allowance(tab) == "9 requests left"
-}
-
-test "a save that can't be right is set aside" {
-  tab = open_blank_tab()
-  tab.store(:local, "progress", each("not JSON", `{"number": 261}`))
-  tab.visit("/")
-  expect tab.texts(css("#top hgroup p")) == ["Lost Property Office, 1931 · Item No. 1"]
 }
 
 // The strokes that are drawn on a suitcase, whatever their color.
