@@ -1,15 +1,12 @@
 // Playing Nos. 201, 202 and 203 on the page.
 import test_tabs { BrowserTab, css }
-import ./playing { allowance, pick_line, pin_line, request }
+import ./playing { Step, allowance, pick_line, pin_line, request, stamp, take_hint, trace_steps }
 import ./rules/atlas { Page }
 import ./rules/deal
 import ./rules/household
 import ./sample_saves { open_at, open_with, save_of, save_with_wins }
 
 with test_tabs
-
-// The family's seven pages, each with a line that can be pinned, and any other year that's given.
-data Step { town: Text, year: Int, line: Int, other_year: Int? = none }
 
 const no_201: List<Step> = [
   Step { town: "Skarhaven", year: 1884, line: 9 },
@@ -18,7 +15,7 @@ const no_201: List<Step> = [
   Step { town: "Abbotsmere", year: 1893, line: 10, other_year: 1892 },
   Step { town: "Thrumley", year: 1894, line: 8 },
   Step { town: "Marisola", year: 1900, line: 1 },
-  Step { town: "San Ivaro", year: 1913, line: 4, other_year: 1912 },
+  Step { town: "San Ivaro", year: 1913, line: 4, other_year: 1912, way_on: "Read the letters" },
 ]
 
 const no_202: List<Step> = [
@@ -31,17 +28,8 @@ const end_of_203: List<Step> = [
   Step { town: "Gullwick", year: 1891, line: 4 },
   Step { town: "Thrumley", year: 1894, line: 5 },
   Step { town: "Skarhaven", year: 1899, line: 7 },
-  Step { town: "Kirkallow", year: 1915, line: 13 },
+  Step { town: "Kirkallow", year: 1915, line: 13, way_on: "Read the letters" },
 ]
-
-fn trace_steps(tab: BrowserTab, steps: [Step], is_wrong_first: Bool = false) {
-  for step in steps {
-    if is_wrong_first and step.other_year is some(year) { request(tab, step.town, year) }
-    request(tab, step.town, step.year)
-    pin_line(tab, step.line)
-    tab.click(css("dialog footer .primary"))
-  }
-}
 
 fn pin_letter(tab: BrowserTab, position: Int) {
   tab.click(css(".letter:nth-child({position}) button"))
@@ -109,14 +97,10 @@ test "No. 203's wrong year isn't wasted, and a hint names the true one, but a th
   expect tab.texts(css(".lead p")) == ["The couple sailed abroad 1 or 2 years later."]
   request(tab, "Gullwick", 1892)
   namesake = try tab.texts(css("td.name")).find_where(name => name.starts_with("Lena Jes"))
-  pick_line(tab, namesake + 1)
-  tab.click("Pin them together")
-  expect tab.texts(css("dialog .rubber-stamp")) == ["Refused"]
+  pin_line(tab, namesake + 1)
+  expect stamp(tab) == ["Refused"]
   tab.click("Close")
-  tab.click("Help")
-  tab.click("Take a hint")
-  expect tab.texts(css("#hint")) == ["The page that you need is Gullwick, 1891."]
-  tab.click("Back to the search")
+  expect take_hint(tab) == "The page that you need is Gullwick, 1891."
   if tries_a_third { request(tab, "Gullwick", 1893) }
   trace_steps(tab, end_of_203)
   pin_letter(tab, 3)

@@ -1,7 +1,9 @@
 // Saves that can't be read whole, from this release or an earlier one.
 import json
 import test_tabs { BrowserTab, TabStorageArea, css, open_tab, wait }
-import ./playing { allowance, pick_line, pin_line, request }
+import ./playing {
+  allowance, is_on_desk, pick_line, pin_line, request, stamp, take_down, take_hint,
+}
 import ./rules/save { Save }
 import ./sample_saves { first_release, forged_win, games_in, holding, open_with, save_of }
 
@@ -38,12 +40,6 @@ fn stored_games(tab: BrowserTab) -> Map<Int, Save> {
   games_in(tab.stored(:unsent, "progress") else "")
 }
 
-fn take_hint(tab: BrowserTab) {
-  tab.click("Help")
-  tab.click("Take a hint")
-  tab.click("Back to the search")
-}
-
 // Nothing is saved over an earlier release's text, so that needs no copy.
 fn kept_text(tab: BrowserTab, area: TabStorageArea) -> Text? {
   tab.stored(area, if area == :local { "progress" } else { "progress.unread" })
@@ -62,22 +58,20 @@ test "there's no message for an empty browser, a sound save, or a move that the 
 test "a text that can't be read at all opens No. 1 unbegun, with the message" {
   set_time_limit(120s)
   tab = open_with("not a save", area: each(areas))
-  expect tab.texts(css("#top hgroup p")) == ["Lost Property Office, 1931 · Item No. 1"]
-  expect allowance(tab) == "10 requests left" and notice(tab) == [unread]
+  expect is_on_desk(tab, 1) and allowance(tab) == "10 requests left" and notice(tab) == [unread]
 }
 
 test "No. 260 can be on the desk, but No. 261 can't" {
   set_time_limit(120s)
   (saved, opened, message) = each((260, 260, ""), (261, 1, unread))
   tab = open_with("\{\"number\": {saved}}", area: each(areas))
-  expect tab.texts(css("#top hgroup p")) == ["Lost Property Office, 1931 · Item No. {opened}"]
-  expect notice(tab).join("") == message
+  expect is_on_desk(tab, opened) and notice(tab).join("") == message
 }
 
 test "if the number on the desk can't be read, No. 1 opens with its game" {
   set_time_limit(120s)
   tab = open_with(text_of(999, [good_item(1, holding(:belancre, 1884))]), area: each(areas))
-  expect tab.has_text(css("#top"), "Item No. 1") and allowance(tab) == "9 requests left"
+  expect is_on_desk(tab, 1) and allowance(tab) == "9 requests left"
   tab.click("Pages")
   expect tab.texts(css(".ledger h2")) == ["Belancre, 1884"] and notice(tab) == [unread]
 }
@@ -95,7 +89,7 @@ test "a game that can't be read is set aside alone, with a message that goes at 
   request(tab, "Zelnograd", 1886)
   tab.reload()
   expect notice(tab).is_empty()
-  expect tab.has_text(css("#top"), "Item No. 3") and allowance(tab) == "9 requests left"
+  expect is_on_desk(tab, 3) and allowance(tab) == "9 requests left"
   tab.click("Shelves")
   wait(1s)
   expect tab.is_visible("No. 1, returned") and tab.stored(:unsent, "progress.unread") == save
@@ -140,7 +134,7 @@ test "whatever is wrong with one game, and whenever a tab meets it, the others a
   }
 
   if arrival != :unheard {
-    expect tab.has_text(css("#top"), "Item No. 3") and allowance(tab) == "9 requests left"
+    expect is_on_desk(tab, 3) and allowance(tab) == "9 requests left"
     named = number.map(it => " The game for No. {it} was set aside.") else ""
     expect notice(tab) == ["{unread}{named}"]
   }
@@ -171,7 +165,7 @@ test "a pin can be the first thing that's saved, and its verdict stays on show" 
   tab = open_with(save_with(`[2, null]`, on_desk: 0), area: each(areas))
   tab.click("Pages")
   pin_line(tab, 5)
-  expect tab.texts(css("dialog .rubber-stamp")) == ["Pinned"]
+  expect stamp(tab) == ["Pinned"]
   expect stored_games(tab)[1].links.size == 1 and stored_games(tab)[3] == third
 }
 
@@ -195,9 +189,8 @@ test "No. 1 can be taken down, though that leaves just what an empty browser has
   is_saved = is_change or area == :local
   tab = open_with(save, area: area)
   before = tab.stored(:unsent, "progress")
-  tab.click("Shelves")
-  tab.click("No. 1, not begun")
-  expect tab.has_text(css("#top"), "Item No. 1") and tab.is_visible(css(".unread")) == not is_saved
+  take_down(tab, "No. 1, not begun")
+  expect is_on_desk(tab, 1) and tab.is_visible(css(".unread")) == not is_saved
   expect (tab.stored(:unsent, "progress") != before) == is_saved
 }
 
@@ -250,9 +243,8 @@ test "with storage full, a damaged old save gets both messages, and loses nothin
   request(tab, "Gullwick", 1900)
   tab.reload()
   expect tab.count(css(".unsaved, .unread")) == 0
-  expect tab.has_text(css("#top"), "Item No. 3") and allowance(tab) == "8 requests left"
-  tab.click("Shelves")
-  tab.click("No. 1, begun")
+  expect is_on_desk(tab, 3) and allowance(tab) == "8 requests left"
+  take_down(tab, "No. 1, begun")
   tab.click("Pages")
   expect tab.texts(css(".held button")) == ["Belancre, 1884"]
 }

@@ -1,5 +1,8 @@
 import test_tabs { css, open_tab }
-import ./playing { allowance, fill_slip, pin_line, request, return_to_heir, skip_to_wedding, trace_family }
+import ./playing {
+  allowance, fill_slip, is_on_desk, pin_line, request, return_to_heir, skip_to_wedding,
+  trace_family,
+}
 import ./sample_saves { open_at }
 
 with test_tabs
@@ -31,7 +34,7 @@ test "a flawless search returns the suitcase, tells the story, and closes the ca
   expect tab.is_disabled("Request this page") and tab.is_visible("This case is closed.")
   tab.click("Suitcase")
   tab.click("Take down the next suitcase")
-  expect tab.has_text(css("#top"), "Item No. 2") and allowance(tab) == "10 requests left"
+  expect is_on_desk(tab, 2) and allowance(tab) == "10 requests left"
   tab.click("Shelves")
   expect tab.is_visible("No. 1, returned")
 }

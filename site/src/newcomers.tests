@@ -1,6 +1,6 @@
 // Comparisons of two lines with different given names.
 import test_tabs { BrowserTab, css, open_tab }
-import ./playing { pick_line, pin_line, request, return_to_heir, trace_family }
+import ./playing { pick_line, pin_line, request, return_to_heir, stamp, trace_family }
 
 with test_tabs
 
@@ -14,8 +14,6 @@ fn no_line_for(given: Str) -> Text {
 
 // All that the comparison has below its two lines, which includes any pin or stamp.
 fn ruling(tab: BrowserTab) -> Text { tab.texts(css("#ruling")).join("") }
-
-fn stamp(tab: BrowserTab) -> List<Text> { tab.texts(css("dialog .rubber-stamp")) }
 
 test "choosing the family's Olga first offers no pin, and every seal can still be earned" {
   set_time_limit(180s)

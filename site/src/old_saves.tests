@@ -1,13 +1,9 @@
 // Sound saves that an earlier release left in the area :local. damage.tests has the rest.
 import test_tabs { BrowserTab, css, open_tab }
-import ./playing { allowance, pin_line, request }
+import ./playing { allowance, is_on_desk, pin_line, request, stamp, start_again, take_down }
 import ./sample_saves { first_release, game_at, holding, open_with, save_of, won }
 
 with test_tabs
-
-fn choose(tab: BrowserTab, labels: [Str]) {
-  for label in labels { tab.click(label) }
-}
 
 fn has_first_win(tab: BrowserTab) -> Bool {
   tab.is_visible("Returned to Ruben Branoviets")
@@ -21,10 +17,10 @@ test "the first release's win carries over, and doesn't come back once it's star
   tab.click("Take down the next suitcase")
   request(tab, "Skarhaven", 1885)
   tab.reload()
-  expect tab.has_text(css("#top"), "Item No. 2") and allowance(tab) == "9 requests left"
-  choose(tab, ["Shelves", "No. 1, returned"])
+  expect is_on_desk(tab, 2) and allowance(tab) == "9 requests left"
+  take_down(tab, "No. 1, returned")
   expect has_first_win(tab)
-  choose(tab, ["Shelves", "Start No. 1 again", "Clear my desk"])
+  start_again(tab, 1)
   tab.reload()
   expect tab.is_visible("Begin the search") and allowance(tab) == "10 requests left"
   expect tab.stored(:local, "progress") == first_release
@@ -49,15 +45,15 @@ test "a first move is saved, though it leaves just what an empty browser has" {
   tab = open_with(save_of(2), area: :local)
   if each(false, true) {
     tab.set_storage_full(true)
-    choose(tab, ["Shelves", "No. 1, not begun"])
-    expect tab.has_text(css("#top"), "Item No. 1") and tab.count(css(".unsaved")) == 1
+    take_down(tab, "No. 1, not begun")
+    expect is_on_desk(tab, 1) and tab.count(css(".unsaved")) == 1
     tab.set_storage_full(false)
   }
 
-  choose(tab, ["Shelves", "No. 1, not begun"])
+  take_down(tab, "No. 1, not begun")
   expect tab.count(css(".unsaved")) == 0
   tab.reload()
-  expect tab.has_text(css("#top"), "Item No. 1")
+  expect is_on_desk(tab, 1)
 }
 
 test "a pin can carry a game over, and its verdict stays on show" {
@@ -66,7 +62,7 @@ test "a pin can carry a game over, and its verdict stays on show" {
   other = open_tab("/")
   tab.click("Pages")
   pin_line(tab, 5)
-  expect tab.texts(css("dialog .rubber-stamp")) == ["Pinned"]
+  expect stamp(tab) == ["Pinned"]
   request(other, "Fontaube", 1886)
   tab.reload()
   expect tab.count(css(".board h3")) == 2 and allowance(tab) == "8 requests left"
@@ -82,10 +78,10 @@ test "with storage full, an old game is still shown, and is carried over once th
   request(tab, "Skarhaven", 1885)
   expect tab.count(css(".unsaved")) == 1
   tab.set_storage_full(false)
-  choose(tab, ["Shelves", "No. 1, returned"])
+  take_down(tab, "No. 1, returned")
   expect tab.count(css(".unsaved")) == 0
   tab.reload()
   expect has_first_win(tab)
-  choose(tab, ["Shelves", "No. 2, begun"])
+  take_down(tab, "No. 2, begun")
   expect allowance(tab) == "9 requests left"
 }

@@ -1,6 +1,8 @@
 // The pencil marks beside blots.
 import test_tabs { BrowserTab, css, open_tab, role }
-import ./playing { allowance, pick_line, pin_line, request, return_to_heir, trace_family }
+import ./playing {
+  allowance, pick_line, pin_line, pin_to, request, return_to_heir, stamp, start_again, trace_family,
+}
 import ./sample_saves { first_release, open_at, open_with, save_of }
 
 with test_tabs
@@ -65,20 +67,13 @@ test "in No. 202, Ada's trade waits for a record that gives it, whether later or
   expect heard(tab, [1, 7]) == ["blotted out", "blotted out, pencilled brewer"]
 }
 
-fn stamp(tab: BrowserTab) -> List<Text> { tab.texts(css("dialog .rubber-stamp")) }
-
-fn compare(tab: BrowserTab, line: Int, in_chain: Str) {
-  pick_line(tab, line)
-  tab.type("In your chain", in_chain)
-  tab.click("Pin them together")
-}
-
 test "a pencilled trade gets a stranger refused, which loses the seal for care" {
   set_time_limit(180s)
   tab = open_at(1, 3)
   tab.resize(360, 740)
   request(tab, "Marisola", 1891)
-  compare(tab, 5, "Bruno · Fontaube, 1886")
+  pick_line(tab, 5)
+  pin_to(tab, "Bruno · Fontaube, 1886")
   expect tab.texts(css("dialog h3")) == ["Bruno Brannowiets", "Bruno Branoweetz"]
   expect tab.texts(css("dialog .index-card:first-child .blot + .pencil")) == ["hatter"]
   expect_room(tab, "dialog .index-card", "h3, dt")
@@ -98,7 +93,8 @@ test "in No. 201, a pin from a pencilled line holds as it did, and has the mark 
   tab.click("Pages")
   expect tab.texts(css(".ledger h2")) == ["Thrumley, 1894"] and on_page(tab) == ["cooper"]
   request(tab, "Marisola", 1900)
-  compare(tab, 1, "Anton · Thrumley, 1894")
+  pick_line(tab, 1)
+  pin_to(tab, "Anton · Thrumley, 1894")
   expect stamp(tab) == ["Pinned"] and tab.texts(css(".agrees")).has("Both are coopers.")
   tab.reload()
   expect tab.texts(css(".knot")).last() == "Anton: born 1863, with Clara, with Felix"
@@ -108,7 +104,8 @@ test "a pin that would rest on a mark is unproven, and the page says why" {
   set_time_limit(120s)
   tab = open_at(1, 2)
   request(tab, "Montaubry", 1890)
-  compare(tab, 10, "Bruno · Fontaube, 1886")
+  pick_line(tab, 10)
+  pin_to(tab, "Bruno · Fontaube, 1886")
   expect stamp(tab) == ["Unproven"] and tab.texts(css(".agrees")).has("Both are hatters.")
   expect tab.texts(css(".summary")) == [
     "A pin can't rest on pencil, and what they share in ink also fits 2 namesakes. "
@@ -125,7 +122,8 @@ test "a mark that a pin brings is shown at once, but isn't among that pin's reas
   tab.click("Close")
   request(tab, "Dunmarrow", 1891)
   expect tab.count(css(".board .blot")) == 1 and on_board(tab).is_empty()
-  compare(tab, 4, "Gregor · Kirkallow, 1888")
+  pick_line(tab, 4)
+  pin_to(tab, "Gregor · Kirkallow, 1888")
   expect stamp(tab) == ["Pinned"] and tab.count(css("dialog .pencil")) == 1
   expect tab.texts(css(".says_nothing")) == ["An age is blotted out."]
 }
@@ -147,9 +145,7 @@ test "the first release's save has three marks, which fit a phone and go at a fr
   expect tab.is_visible("Returned to Ruben Branoviets") and tab.count(css(".earned")) == 2
   expect on_board(tab) == ["hatter", "29", "30"]
   expect_room(tab, ".board .index-card", "h3, .person > :first-child")
-  tab.click("Shelves")
-  tab.click("Start No. 1 again")
-  tab.click("Clear my desk")
+  start_again(tab, 1)
   request(tab, "Fontaube", 1886)
   expect heard(tab, [6]) == ["blotted out"] and tab.count(css(".pencil")) == 0
 }

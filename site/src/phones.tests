@@ -1,6 +1,6 @@
 // The evidence on small screens.
 import test_tabs { BoundingBox, BrowserTab, css, role }
-import ./playing { request }
+import ./playing { request, stamp }
 import ./rules/deal
 import ./rules/save { Save }
 import ./sample_saves { game_at, open_at, open_with, save_of }
@@ -49,7 +49,7 @@ test "on a phone held either way, a comparison opens on both lines, and can stil
   expect_whole_comparison(tab, width, height)
   expect tab.texts(css("dialog .source")) == ["Montaubry, 1890", "Marisola, 1891"]
   if is_by_touch { tab.tap("Pin them together") } else { tab.press("enter") }
-  expect tab.texts(css("dialog .rubber-stamp")) == ["Refused"]
+  expect stamp(tab) == ["Refused"]
 }
 
 // The narrowest width of each of the page's layouts, and a common phone's.

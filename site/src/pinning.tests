@@ -1,5 +1,5 @@
 import test_tabs { BrowserTab, css, open_tab }
-import ./playing { allowance, pick_line, pin_line, request, trace_family }
+import ./playing { allowance, pick_line, pin_line, pin_to, request, stamp, trace_family }
 
 with test_tabs
 
@@ -9,8 +9,6 @@ fn at_first_page() -> BrowserTab {
   request(tab, "Belancre", 1884)
   tab
 }
-
-fn stamp(tab: BrowserTab) -> List<Text> { tab.texts(css("dialog .rubber-stamp")) }
 
 test "the right line is pinned with its companion, and the reasons are given" {
   set_time_limit(120s)
@@ -69,8 +67,7 @@ test "the heir's own letter is unproven against the child's line, with a reason 
   trace_family(tab, to: 5)
   tab.click("Letters")
   tab.click("Ruben Branoviets")
-  tab.type("In your chain", "Ruben · Casteluna, 1892")
-  tab.click("Pin them together")
+  pin_to(tab, "Ruben · Casteluna, 1892")
   expect tab.texts(css(".findings li")) == [
     "Brannoviets and Branoviets are one name, by the clerks' habits.",
     "Both were born in 1892.",
@@ -90,8 +87,7 @@ test "a line can be compared with any in the chain" {
   pick_line(tab, 1)
   tab.type("In your chain", "Olga · Belancre, 1884")
   expect tab.texts(css("dialog h3"))[0] == "Olga Brannowietz"
-  tab.type("In your chain", "Bruno · Suitcase, 1880")
-  tab.click("Pin them together")
+  pin_to(tab, "Bruno · Suitcase, 1880")
   expect tab.texts(css(".findings li"))[0].ends_with("fits the half surname Brann…")
   expect stamp(tab) == ["Refused"]
 }

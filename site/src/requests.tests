@@ -1,5 +1,5 @@
 import test_tabs { css, open_tab, role }
-import ./playing { allowance, fill_slip, request }
+import ./playing { allowance, fill_slip, is_on_desk, request, take_down }
 
 with test_tabs
 
@@ -80,7 +80,6 @@ test "a slip that was filled in for one suitcase can't be sent for another" {
   (tab, other) = (open_tab("/"), open_tab("/"))
   fill_slip(tab, "Belancre", "1884")
   expect tab.is_enabled("Request this page")
-  other.click("Shelves")
-  other.click("No. 2, not begun")
-  expect tab.has_text(css("#top"), "Item No. 2") and tab.is_disabled("Request this page")
+  take_down(other, "No. 2, not begun")
+  expect is_on_desk(tab, 2) and tab.is_disabled("Request this page")
 }

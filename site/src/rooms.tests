@@ -1,16 +1,12 @@
 // Getting to the back room, and from one suitcase to the next.
 import test_tabs { BrowserTab, css, open_tab }
-import ./playing { allowance }
+import ./playing { allowance, is_on_desk }
 import ./sample_saves { first_release, open_with, save_with_wins }
 
 with test_tabs
 
 const next = "Take down the next suitcase"
 const harder = "Try the back room"
-
-fn is_on_desk(tab: BrowserTab, number: Int) -> Bool {
-  tab.texts(css("#top hgroup p")) == ["Lost Property Office, 1931 · Item No. {number}"]
-}
 
 // Whether the archivist's note and Help both say so.
 fn says_enough(tab: BrowserTab, requests: Int) -> Bool {

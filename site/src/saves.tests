@@ -1,6 +1,6 @@
 // Saves that can be read, and how they're judged.
 import test_tabs { css, wait }
-import ./playing { allowance, request, trace_family }
+import ./playing { allowance, is_on_desk, request, trace_family }
 import ./rules/save { Save }
 import ./sample_saves {
   first_release, forged_win, games_in, open_with, save_of, save_with_wins, won,
@@ -45,7 +45,7 @@ test "a saved link from a stranger's suitcase to the heir's letter wins nothing"
 test "the shelves show another suitcase as returned only if its chain holds" {
   (save, label) = each((first_release, "No. 1, returned"), (forged_win, "No. 1, not begun"))
   tab = open_with(save_of(2, [(1, games_in(save)[1])]))
-  expect tab.has_text(css("#top"), "Item No. 2")
+  expect is_on_desk(tab, 2)
   tab.click("Shelves")
   wait(1s)
   expect tab.is_visible(label)
@@ -58,7 +58,7 @@ test "other suitcases end with their own heirs, and lead on to one that hasn't g
   tab = open_with(save_with_wins(number, [1, 2, 200]))
   expect tab.is_visible("Returned to {heir}") and tab.count(css(".earned")) == 3
   tab.click("Take down the next suitcase")
-  expect tab.texts(css("#top hgroup p")) == ["Lost Property Office, 1931 · Item No. 3"]
+  expect is_on_desk(tab, 3)
 }
 
 test "the shelves judge a back-room win like any other" {

@@ -1,5 +1,8 @@
 import test_tabs { BrowserTab, css, open_tab, role }
-import ./playing { allowance, fill_slip, pick_line, request, trace_family }
+import ./playing {
+  allowance, ask_to_start_again, fill_slip, is_on_desk, pick_line, request, start_again, take_down,
+  trace_family,
+}
 import ./rules/atlas { Page }
 import ./rules/save { Save }
 import ./sample_saves { holding, open_with, save_of, won }
@@ -11,14 +14,12 @@ test "each suitcase keeps its own progress" {
   set_time_limit(120s)
   tab = open_tab("/")
   trace_family(tab, to: 1)
-  tab.click("Shelves")
-  tab.click("No. 200, not begun")
+  take_down(tab, "No. 200, not begun")
   expect allowance(tab) == "10 requests left" and tab.count(css(".board h3")) == 1
   tab.reload()
   tab.click("Pages")
-  expect tab.is_visible("No pages yet") and tab.has_text(css("#top"), "Item No. 200")
-  tab.click("Shelves")
-  tab.click("No. 1, begun")
+  expect tab.is_visible("No pages yet") and is_on_desk(tab, 200)
+  take_down(tab, "No. 1, begun")
   expect allowance(tab) == "9 requests left" and tab.count(css(".board h3")) == 2
 }
 
@@ -39,8 +40,7 @@ test "a suitcase looks as it would in a new tab, whatever was left out from the 
   }
 
   fresh = open_tab("/")
-  fresh.click("Shelves")
-  fresh.click("No. 2, begun")
+  take_down(fresh, "No. 2, begun")
   for screen in Screen.all {
     for either in [tab, fresh] { either.click(screen.title) }
     expect tab.screen() == fresh.screen()
@@ -52,8 +52,7 @@ test "starting again asks first, and then clears the desk" {
   tab = open_tab("/")
   trace_family(tab, to: 1)
   for (answer, left, cards) in [("Cancel", 9, 2), ("Clear my desk", 10, 1)] {
-    tab.click("Shelves")
-    tab.click("Start No. 1 again")
+    ask_to_start_again(tab, 1)
     tab.click(answer)
     expect allowance(tab) == "{left} requests left" and tab.count(css(".board h3")) == cards
   }
@@ -62,14 +61,12 @@ test "starting again asks first, and then clears the desk" {
 test "starting again clears the suitcase that was asked about, though another is on the desk by then" {
   set_time_limit(120s)
   tab = open_with(save_of(1, [(1, holding(:belancre, 1884)), (2, holding(:skarhaven, 1885))]))
-  tab.click("Shelves")
-  tab.click("Start No. 1 again")
+  ask_to_start_again(tab, 1)
   other = open_tab("/")
-  other.click("Shelves")
-  other.click("No. 2, begun")
+  take_down(other, "No. 2, begun")
   tab.click("Clear my desk")
   for either in [tab, other] {
-    expect either.has_text(css("#top"), "Item No. 2") and allowance(either) == "9 requests left"
+    expect is_on_desk(either, 2) and allowance(either) == "9 requests left"
     either.click("Shelves")
     expect either.is_visible("No. 1, not begun") and either.is_visible("No. 2, begun")
   }
@@ -83,7 +80,7 @@ test "the open page goes when another tab starts again, and that tab's next page
   tab.click(role(:button, "Belancre, 1884"))
   expect tab.texts(css(".ledger h2")) == ["Belancre, 1884"]
   other = open_tab("/")
-  for label in ["Shelves", "Start No. 1 again", "Clear my desk"] { other.click(label) }
+  start_again(other, 1)
   expect tab.is_visible("No pages yet")
   request(other, "Gullwick", 1900)
   expect tab.texts(css(".ledger h2")) == ["Gullwick, 1900"] and allowance(tab) == "9 requests left"

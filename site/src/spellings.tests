@@ -1,16 +1,9 @@
 // What a verdict's first reason says of two spellings.
 import test_tabs { BrowserTab, css, open_tab }
-import ./playing { pick_line, request, skip_to_wedding }
+import ./playing { pick_line, pin_to, request, skip_to_wedding, stamp }
 import ./sample_saves { open_at }
 
 with test_tabs
-
-fn pin_to(tab: BrowserTab, in_chain: Str) {
-  tab.type("In your chain", in_chain)
-  tab.click("Pin them together")
-}
-
-fn stamp(tab: BrowserTab) -> List<Text> { tab.texts(css("dialog .rubber-stamp")) }
 
 fn ticked(tab: BrowserTab) -> List<Text> { tab.texts(css(".findings .agrees:first-child")) }
 

@@ -1,6 +1,9 @@
 // What the page says while moves can't be saved.
 import test_tabs { BrowserTab, css, open_tab, role }
-import ./playing { allowance, pin_line, request, return_to_heir, trace_family }
+import ./playing {
+  allowance, ask_for_hint, pin_line, request, return_to_heir, stamp, start_again, take_down,
+  trace_family,
+}
 import ./screens { Screen }
 
 with test_tabs
@@ -49,8 +52,7 @@ test "a game that's won with storage full is said to be unsaved on every screen,
   tab.click("Take down the next suitcase")
   expect not is_warned(tab)
   tab.reload()
-  tab.click("Shelves")
-  tab.click("No. 1, returned")
+  take_down(tab, "No. 1, returned")
   expect tab.count(css(".earned")) == 3 and allowance(tab) == "3 requests left"
 }
 
@@ -63,11 +65,9 @@ fn make(tab: BrowserTab, move: Move) {
     :request => request(tab, "Gullwick", 1900)
     :pin => pin_line(tab, 5)
     :refused_pin => pin_line(tab, 1)
-    :hint => for label in ["Help", "Take a hint"] { tab.click(label) }
-    :take_down => for label in ["Shelves", "No. 2, not begun"] { tab.click(label) }
-    :start_again => for label in ["Shelves", "Start No. 1 again", "Clear my desk"] {
-      tab.click(label)
-    }
+    :hint => ask_for_hint(tab)
+    :take_down => take_down(tab, "No. 2, not begun")
+    :start_again => start_again(tab, 1)
   }
 }
 
@@ -104,8 +104,9 @@ test "a step that changes nothing doesn't pass for a save" {
   request(tab, "Belancre", 1884)
   dismiss_all(tab)
   pin_line(tab, 7)
-  expect tab.texts(css("dialog .rubber-stamp")) == ["Unproven"] and is_warned(tab)
-  for label in ["Close", "Shelves", "No. 1, begun"] { tab.click(label) }
+  expect stamp(tab) == ["Unproven"] and is_warned(tab)
+  tab.click("Close")
+  take_down(tab, "No. 1, begun")
   expect is_warned(tab)
 }
 
