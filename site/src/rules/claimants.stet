@@ -15,8 +15,9 @@ fn weddings_abroad(edit rng: Rng, family: Household) -> List<Page>? {
   abroad.map(country => Page { ..wedding, town: country.town(:marriages) })
 }
 
-// Each of these has one odd detail, which leaves the heir as the only claimant with none.
-pub fn odd_rivals(edit rng: Rng, family: Household) -> List<Household>? {
+// The front room's rivals each differ from the heir in one detail, so the heir is the only claimant
+// with nothing unusual.
+pub fn rivals_with_one_difference(edit rng: Rng, family: Household) -> List<Household>? {
   pages = try weddings_abroad(edit rng, family)
   var rivals = List<Household>()
   for i, difference in rng.sample(Difference.all, rival_count) {
@@ -28,9 +29,9 @@ pub fn odd_rivals(edit rng: Rng, family: Household) -> List<Household>? {
   rivals
 }
 
-// Two or more details divide the claimants. The rivals take turns to side with the heir on one, and
-// the other two share a second version of it.
-pub fn even_rivals(edit rng: Rng, family: Household) -> List<Household>? {
+// In the back room, two or more details split the claimants two and two. The rivals take turns to
+// side with the heir on one, and the other two share a second version of it.
+pub fn rivals_split_in_pairs(edit rng: Rng, family: Household) -> List<Household>? {
   pages = try weddings_abroad(edit rng, family)
   split_count = rng.between(2, Difference.all.size)
   var models = List.filled(rival_count, family.cast)
@@ -85,7 +86,7 @@ fn agree(a: Line, b: Line, detail: Difference) -> Bool {
 }
 
 // Whether these letters would do for the back room.
-pub fn are_even(letters: [Line]) -> Bool {
+pub fn none_stands_out(letters: [Line]) -> Bool {
   // No detail makes one letter rarer or commoner than another, and no letter is another's double.
   claim if result {
     every detail: Difference {

@@ -13,15 +13,16 @@ const two_and_two: List<(Trade, Int)> = [(:baker, 39), (:joiner, 39), (:baker, 4
 
 test "a baker and a joiner of 39, and a baker and a joiner of 41, would do" {
   var letters = letters_from(two_and_two)
-  expect are_even(letters)
+  expect none_stands_out(letters)
   letters[0].spelling = "Weisskauff"
-  expect are_even(letters)
+  expect none_stands_out(letters)
 }
 
 test "No. 1's letters wouldn't do, since three claimants are 39 and one is 41" {
   puzzle = deal.deal(1)
   letters = puzzle.letters.filter_map(letter => puzzle.people.line(letter.head()))
-  expect letters.filter_map(letter => letter.age) == [39, 39, 41, 39] and not are_even(letters)
+  expect letters.filter_map(letter => letter.age) == [39, 39, 41, 39]
+    and not none_stands_out(letters)
 }
 
 type Flaw = given | surname | spouse | age | trade | three_ages | doubles | three_letters
@@ -39,13 +40,14 @@ test "letters don't do if any one stands out, or if two agree on everything" {
     :three_letters => letters.truncate(3)
   }
 
-  expect not are_even(letters)
+  expect not none_stands_out(letters)
 }
 
-test "even rivals make even letters, in any life" (seed: u32) {
+test "with rivals that are split in pairs, no letter stands out, in any life" (seed: u32) {
   var rng = random.new(seed)
   for family in [sample_family(), late_family(), siblings_family()] {
-    rivals = even_rivals(edit rng, family) else panic("a bride of 22 leaves room for rivals")
-    expect are_even(([family] + rivals).map(letter_of))
+    rivals =
+      rivals_split_in_pairs(edit rng, family) else panic("a bride of 22 leaves room for rivals")
+    expect none_stands_out(([family] + rivals).map(letter_of))
   }
 }

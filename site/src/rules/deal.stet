@@ -1,6 +1,6 @@
 // Makes the same case from a suitcase's number every time.
 import random { Rng }
-import ./atlas { Country, Page, Year }
+import ./atlas { Country, Page }
 import ./case { Case }
 import ./claimants
 import ./crowd
@@ -45,42 +45,52 @@ fn mix_lives() -> List<Life> {
   opening + rest
 }
 
+// Each case depends on the order of all its random draws, and saves depend on the case. So no draw
+// may be added, dropped or moved, here or in what this calls.
 pub fn deal(number: CaseNumber) -> Case {
-  room = room_of(number)
-  life: Life = if room == :back { back_room_lives[number - room.first] } else { :early_wedding }
   var rng = random.new(number)
   loop {
-    if attempt(edit rng, room, life) is some(dealt) { return dealt }
+    attempt = match room_of(number) {
+      :front => front_room_case(edit rng)
+      :back => back_room_case(edit rng, back_room_lives[number - Room.back.first])
+    }
+
+    if attempt is some(dealt) { return dealt }
   }
 }
 
-// What only the back room has must draw no random number in the front room, whose cases would
-// change.
-fn attempt(edit rng: Rng, room: Room, life: Life) -> Case? {
-  var family = try invent_family(edit rng, life)
-  if room == :back {
-    family = vagueness.blurred(edit rng, family, vagueness.in_a_family)
-  }
-
-  rivals = match room {
-    :front => try claimants.odd_rivals(edit rng, family)
-    :back => try claimants.even_rivals(edit rng, family)
-  }
-
+// Everyone lives the same life, and every remark gives one year. Returns none if this try won't do.
+fn front_room_case(edit rng: Rng) -> Case? {
+  family = try invent_family(edit rng, :early_wedding)
+  rivals = try claimants.rivals_with_one_difference(edit rng, family)
   var households: List<Household> = [family] + rivals
-  var letters =
-    List.filled_by(households.size, index => Record { household: index, paper: :letter })
-  rng.shuffle(edit letters)
+  letters = shuffled_letters(edit rng, households.size)
   for stop in family.stops { households += try decoys_for(edit rng, family, stop) }
-  crowd.fill_pages(edit rng, edit households, if room == :back { Life.all } else { [life] })
-  if room == :back {
-    for edit home in households[1..] { home = vagueness.blurred_by_chance(edit rng, home) }
-  }
+  crowd.fill_pages(edit rng, edit households, [family.life])
+  Case.checked(Population(households), letters)
+}
 
+// Lives vary, some remarks are vague, and no letter stands out. Returns none if this try won't do.
+fn back_room_case(edit rng: Rng, life: Life) -> Case? {
+  invented = try invent_family(edit rng, life)
+  family = vagueness.blurred(edit rng, invented, vagueness.in_a_family)
+  rivals = try claimants.rivals_split_in_pairs(edit rng, family)
+  var households: List<Household> = [family] + rivals
+  letters = shuffled_letters(edit rng, households.size)
+  for stop in family.stops { households += try decoys_for(edit rng, family, stop) }
+  crowd.fill_pages(edit rng, edit households, Life.all)
+  for edit home in households[1..] { home = vagueness.blurred_by_chance(edit rng, home) }
   people = Population(households)
   signed = letters.filter_map(letter => people.line(letter.head()))
-  if room == :back and not claimants.are_even(signed) { return none }
+  if not claimants.none_stands_out(signed) { return none }
   Case.checked(people, letters)
+}
+
+// The claimants' households come first in the population, and each sends a letter.
+fn shuffled_letters(edit rng: Rng, count: Size) -> List<Record> {
+  var letters = List.filled_by(count, index => Record { household: index, paper: :letter })
+  rng.shuffle(edit letters)
+  letters
 }
 
 // The namesakes on one of the family's pages, and on the other page that a vague remark gives.
