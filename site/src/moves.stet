@@ -3,9 +3,10 @@ import widgets/dialog
 import ./desk
 import ./rules/atlas { Page }
 import ./rules/deal { CaseNumber }
-import ./rules/evidence { Link, Verdict }
+import ./rules/evidence { Link }
 import ./rules/inquiry { Inquiry }
 import ./rules/save { Save }
+import ./rules/verdicts { Verdict }
 import ./saving
 import ./screens
 

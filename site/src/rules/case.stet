@@ -38,7 +38,7 @@ fn find_link(people: Population, earlier: Record, later: Record) -> Link? {
   for to in later.mentions() {
     from = earlier.mentions().first_where(mention => mention.role == to.role) else continue
     link = Link { from, to }
-    if evidence.judge(people, link) is some(:accepted) { return link }
+    if evidence.soundness(people, link) is some(:sound) { return link }
   }
 
   none

@@ -1,4 +1,5 @@
-// Decides whether two lines have been shown to be about one person.
+// Whether what two lines share in ink shows that they're about one person. A player's pin goes to
+// verdicts.stet, which starts from this and adds the pencil marks.
 import json { Json }
 import ./population { Mention, PersonId, Population }
 import ./records { Fact, Line }
@@ -8,11 +9,7 @@ pub data Link { from: Mention, to: Mention }
 
 pub Link is Json
 
-pub type Verdict =
-  | accepted
-  | contradicted
-  | inconclusive(namesakes: Int)
-  | rests_on_pencil(namesakes: Int)  // Only a pencil mark excludes them.
+pub type Soundness = sound | contradicted | inconclusive(namesakes: Int)
 
 pub fn shared_facts(a: Line, b: Line) -> List<Fact> {
   claim every fact: Fact {
@@ -48,16 +45,16 @@ pub spec fn excludes_every_namesake(people: Population, link: Link) -> Bool {
 
 // Returns none if either line doesn't exist. It never asks who `link.to` really is, so a lucky
 // guess is refused like any other.
-pub fn judge(people: Population, link: Link) -> Verdict? {
-  claim (result is some(:accepted)) == excludes_every_namesake(people, link)
+pub fn soundness(people: Population, link: Link) -> Soundness? {
+  claim (result is some(:sound)) == excludes_every_namesake(people, link)
 
   // Two different people are never taken for one.
-  claim if result is some(:accepted) { link.to.person() == link.from.person() }
+  claim if result is some(:sound) { link.to.person() == link.from.person() }
 
   // A player who has found the right person is never told that the records disagree.
   claim if result is some(:contradicted) { link.to.person() != link.from.person() }
 
-  // Any two lines get a verdict, and they're said to disagree exactly when two of their facts do.
+  // Any two lines get an answer, and they're said to disagree exactly when two of their facts do.
   claim match (people.line(link.from), people.line(link.to)) {
     (some(from), some(to)) => result is not none
       and (result is some(:contradicted)) == any ours in from.facts() {
@@ -72,7 +69,7 @@ pub fn judge(people: Population, link: Link) -> Verdict? {
   prove people.fits(link.to.person(), shared)
   if contradict(a, b) { return :contradicted }
   namesakes = people.all_who_fit(shared).filter(id => id != link.from.person())
-  if namesakes.is_empty() { return :accepted }
+  if namesakes.is_empty() { return :sound }
 
   // The first namesake is the person whom the link fails to exclude.
   prove namesakes[0] != link.from.person() and people.fits(namesakes[0], shared)
@@ -87,14 +84,14 @@ pub proof fn sound_links_keep_the_name(people: Population, link: Link) {
 
   if (people.line(link.from), people.line(link.to)) is (some(a), some(b)) {
     prove a.facts().has(:given(a.given)) and b.facts().has(:given(b.given))
-    prove a.given == b.given or judge(people, link) is some(:contradicted)
+    prove a.given == b.given or soundness(people, link) is some(:contradicted)
   }
 }
 
-// However many pages a player reads, they never find another person's line that shows all that an
-// accepted link rests on.
+// However many pages a player reads, they never find another person's line that shows all that a
+// sound link rests on.
 pub proof fn no_namesake_turns_up(people: Population, link: Link, other: Mention) {
-  require judge(people, link) is some(:accepted) and other.person() != link.from.person()
+  require soundness(people, link) is some(:sound) and other.person() != link.from.person()
 
   spec lines = (people.line(link.from), people.line(link.to), people.line(other))
   claim if lines is (some(a), some(b), some(c)) {

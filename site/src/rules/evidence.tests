@@ -27,21 +27,21 @@ fn older_namesakes() -> Cast {
 
 test "one year of age is enough to tell namesakes apart" {
   people = with_namesakes(older_namesakes())
-  expect judge(people, link_to(0, :elder)) == some(:accepted)
-  expect judge(people, link_to(1, :elder)) == some(:contradicted)
+  expect soundness(people, link_to(0, :elder)) == some(:sound)
+  expect soundness(people, link_to(1, :elder)) == some(:contradicted)
 }
 
 test "a true link is refused if a blot lets a namesake in, and a companion's line can settle it" {
   people = with_namesakes(older_namesakes(), blot: :age)
-  expect judge(people, link_to(0, :elder)) == some(:inconclusive(1))
-  expect judge(people, link_to(0, :sibling)) == some(:accepted)
+  expect soundness(people, link_to(0, :elder)) == some(:inconclusive(1))
+  expect soundness(people, link_to(0, :sibling)) == some(:sound)
 }
 
 test "a companion tells apart namesakes of one age and trade" {
   var cast = sample_cast()
   cast.sibling.given = "Olga"
-  expect judge(with_namesakes(cast), link_to(0, :elder)) == some(:accepted)
-  expect judge(with_namesakes(cast), link_to(1, :elder)) == some(:inconclusive(1))
+  expect soundness(with_namesakes(cast), link_to(0, :elder)) == some(:sound)
+  expect soundness(with_namesakes(cast), link_to(1, :elder)) == some(:inconclusive(1))
 }
 
 test "half a surname doesn't exclude a look-alike, though a whole one does" {
@@ -50,13 +50,14 @@ test "half a surname doesn't exclude a look-alike, though a whole one does" {
   cast.child.surname = cast.elder.surname
   people = with_namesakes(cast)
   tag = Record { household: 0, paper: :suitcase }.head()
-  expect judge(people, Link { from: tag, to: mention(0, :first_crossing, :elder) })
+  expect soundness(people, Link { from: tag, to: mention(0, :first_crossing, :elder) })
     == some(:inconclusive(1))
-  expect judge(people, link_to(0, :elder)) == some(:accepted)
-  expect judge(people, link_to(1, :elder)) == some(:contradicted)
+  expect soundness(people, link_to(0, :elder)) == some(:sound)
+  expect soundness(people, link_to(1, :elder)) == some(:contradicted)
 }
 
 test "a line that doesn't exist gets no verdict" {
   people = with_namesakes(older_namesakes())
-  expect judge(people, link_to(2, :elder)) is none and judge(people, link_to(0, :child)) is none
+  expect soundness(people, link_to(2, :elder)) is none
+    and soundness(people, link_to(0, :child)) is none
 }

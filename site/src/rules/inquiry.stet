@@ -1,10 +1,11 @@
 // A player's progress on one suitcase: the pages they've asked for, and the chain they've pinned.
 import ./atlas { Page }
-import ./evidence { Link, Verdict }
+import ./evidence { Link }
 import ./pencil
 import ./population { Mention, Population, Record }
 import ./records { Line }
 import ./save { Save }
+import ./verdicts { Verdict }
 
 pub const allowance = 10
 
@@ -166,14 +167,14 @@ pub fn Inquiry.pin(edit self, link: Link) -> Verdict? {
   claim if @people.line(link.from)?.given != @people.line(link.to)?.given {
     result is none and @has_blundered == old @has_blundered
   } else if is_in_reach and is_needed {
-    result == pencil.judge(@people, old @records(), link)
+    result == verdicts.judge(@people, old @records(), link)
   }
 
   if not @is_pinned(link.from.record) or not @can_read(link.to.record) { return none }
   if @is_pinned(link.to.record) or @is_solved() { return none }
   proof evidence.sound_links_keep_the_name(@people, link)
   if @people.line(link.from)?.given != @people.line(link.to)?.given { return none }
-  verdict = try pencil.judge(@people, @records(), link)
+  verdict = try verdicts.judge(@people, @records(), link)
   if verdict == :accepted { @links.push(link) }
   if verdict == :contradicted { @has_blundered = true }
   verdict

@@ -1,5 +1,4 @@
 // Pencils in what a blot hides, from the other records in a chain.
-import ./evidence { Link, Verdict }
 import ./population { Mention, Population, Record }
 import ./records { Fact, Line }
 
@@ -57,32 +56,4 @@ pub fn marked(people: Population, chain: [Record], mention: Mention) -> Line? {
   }
 
   line
-}
-
-// The verdict when a mark on the chain's line counts as if the clerk had written it. The brief's
-// rule outranks that, so a link is still accepted only on what its own two records share.
-pub fn judge(people: Population, chain: [Record], link: Link) -> Verdict? {
-  // No mark makes a link hold, or stops one from holding.
-  claim (result is some(:accepted)) == evidence.excludes_every_namesake(people, link)
-
-  // No mark gets the right person refused.
-  claim if result is some(:contradicted) { link.to.person() != link.from.person() }
-
-  // Any two lines get a verdict, and they're said to disagree exactly when two of their facts do,
-  // whether in ink or in pencil.
-  claim match (marked(people, chain, link.from), people.line(link.to)) {
-    (some(from), some(to)) => result is not none
-      and (result is some(:contradicted)) == any ours in from.facts() {
-        any theirs in to.facts() { evidence.are_at_odds(ours, theirs) }
-      }
-    else => result is none
-  }
-
-  (from, to) = (try marked(people, chain, link.from), try people.line(link.to))
-  verdict = try evidence.judge(people, link)
-  if evidence.contradict(from, to) { return :contradicted }
-  :inconclusive(in_ink) = verdict else return verdict
-  namesakes =
-    people.all_who_fit(evidence.shared_facts(from, to)).count(id => id != link.from.person())
-  if namesakes == 0 { :rests_on_pencil(in_ink) } else { :inconclusive(namesakes) }
 }

@@ -13,7 +13,7 @@ pub fn accepted_links(puzzle: Case) -> List<Link> {
   lines
     .flat_map(from => lines.map(to => Link { from, to }))
     .filter(link => link.from.role == link.to.role and link.from.record != link.to.record)
-    .filter(link => evidence.judge(puzzle.people, link) is some(:accepted))
+    .filter(link => evidence.soundness(puzzle.people, link) is some(:sound))
 }
 
 // A game for each set of records that a chain could have, with no other pages.

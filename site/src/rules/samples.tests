@@ -1,7 +1,8 @@
 // A family that's small enough to work out by hand, for the rules' tests.
 import ./atlas { Page, Town, Year }
-import ./household { Cast, Household, Life, Person, Stage, Stop }
+import ./household { Blot, Cast, Household, Life, Person, Stage, Stop }
 import ./names { Sex, Stem, Surname, Trade }
+import ./population { Record }
 
 pub fn person(given: Str, stem: Stem, sex: Sex, born: Int, trade: Trade) -> Person {
   Person { given, surname: Surname { stem }, sex, born, trade }
@@ -66,4 +67,14 @@ pub fn siblings_family() -> Household {
   ]
   cast = Cast { ..sample_cast(), spouse: person("Otto", :kietz, :male, 1866, :baker) }
   household_of(cast, stops, life: :siblings_line)
+}
+
+pub fn blotted(home: Household, stage: Stage, blot: Blot) -> Household {
+  var stops = home.stops
+  stops[stage.place].blot = blot
+  household_of(home.cast, stops, life: home.life)
+}
+
+pub fn entry(stage: Stage, household: Int = 0) -> Record {
+  Record { household, paper: :entry(stage) }
 }

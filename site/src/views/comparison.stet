@@ -3,8 +3,9 @@ import widgets/dialog
 import ../desk
 import ../hand
 import ../moves
-import ../rules/evidence { Link, Verdict }
+import ../rules/evidence { Link }
 import ../rules/population { Mention }
+import ../rules/verdicts { Verdict }
 import ../screens
 import ./details { AgeOf, TradeOf }
 import ./ruling { Ruling }

@@ -1,9 +1,10 @@
 // A verdict on a pin, with its reasons.
 import icons { Icon }
 import ../desk
-import ../rules/evidence { Link, Verdict }
+import ../rules/evidence { Link }
 import ../rules/findings
 import ../rules/pencil
+import ../rules/verdicts { Verdict }
 
 pub view Ruling(link: Link, verdict: Verdict) {
   // A mark that was copied from the new record is no reason for having pinned it.
