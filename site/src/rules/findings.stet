@@ -1,5 +1,5 @@
-// Explains a verdict, one detail at a time.
-import ./clerks
+// The reasons that are shown beside a verdict, one for each detail. verdicts.stet has the verdict.
+import ./copies
 import ./evidence
 import ./records { Line }
 
@@ -11,7 +11,7 @@ pub data Finding { weight: Weight, text: Text }
 // between.
 spec fn could_lead_to(earlier: Line, later: Line) -> Bool {
   earlier.year <= later.year
-    and clerks.some_run_turns(earlier.spelling.lower_ascii(), later.spelling.lower_ascii())
+    and copies.some_run_turns(earlier.spelling.lower_ascii(), later.spelling.lower_ascii())
 }
 
 // `a` is the chain's line.
@@ -31,20 +31,29 @@ fn by_name(a: Line, b: Line) -> Finding {
   }
 
   if a.given != b.given { return finding(:differs, "{a.given} isn't {b.given}.") }
-  if a.is_torn and a.surname.stem == b.surname.stem {
-    return finding(:agrees, "{b.spelling} fits the half surname {a.spelling}…")
+  if a.is_torn { by_half_surname(a, b) } else { by_whole_surname(a, b) }
+}
+
+fn by_half_surname(tag: Line, other: Line) -> Finding {
+  if tag.surname.stem == other.surname.stem {
+    return finding(:agrees, "{other.spelling} fits the half surname {tag.spelling}…")
   }
 
-  if a.is_torn {
-    return finding(:differs, "{b.spelling} never began with {a.spelling}…")
-  }
+  finding(:differs, "{other.spelling} never began with {tag.spelling}…")
+}
 
+fn by_whole_surname(a: Line, b: Line) -> Finding {
   if a.surname != b.surname {
     return finding(:differs, "No clerk's habit turns {a.spelling} into {b.spelling}.")
   }
 
   if a.spelling == b.spelling { return finding(:agrees, "Both are called {a.name()}.") }
-  if leads_to(a, b) or leads_to(b, a) {
+  by_respelling(a, b)
+}
+
+// No clerk changes a spelling back, so two spellings of one surname must come in the right order.
+fn by_respelling(a: Line, b: Line) -> Finding {
+  if can_be_copied_as(a, b) or can_be_copied_as(b, a) {
     return finding(:agrees, "{a.spelling} and {b.spelling} are one name, by the clerks' habits.")
   }
 
@@ -60,9 +69,10 @@ fn by_name(a: Line, b: Line) -> Finding {
   )
 }
 
-fn leads_to(earlier: Line, later: Line) -> Bool {
+// This searches, and `by_name`'s claim holds it to `could_lead_to`.
+fn can_be_copied_as(earlier: Line, later: Line) -> Bool {
   earlier.year <= later.year
-    and clerks.all_copies(earlier.spelling.lower_ascii()).has(later.spelling.lower_ascii())
+    and copies.all_copies(earlier.spelling.lower_ascii()).has(later.spelling.lower_ascii())
 }
 
 fn by_age(a: Line, b: Line) -> Finding {
