@@ -1,4 +1,4 @@
-import test_tabs { BrowserTab, css, open_tab }
+import test_tabs { BrowserTab, css, in_row, open_tab }
 import ./playing { allowance, pick_line, pin_line, pin_to, request, stamp, trace_family }
 
 with test_tabs
@@ -8,6 +8,23 @@ fn at_first_page() -> BrowserTab {
   tab = open_tab("/")
   request(tab, "Belancre", 1884)
   tab
+}
+
+test "the README's example runs as it's shown" {
+  set_time_limit(120s)
+  tab = open_tab("/")
+  tab.click("Begin the search")
+  expect tab.texts(css(".chart .town")).filter(town => town.ends_with("ncre")) == ["Belancre"]
+  tab.type("Town", "Belancre")
+  tab.type("Year", "1884")
+  tab.click("Request this page")
+  expect allowance(tab) == "9 requests left"
+  expect tab.texts(css("td.name")).count(name => name == "Bruno Brannowietz") == 3
+  tab.click(in_row("25 Aug", "Bruno Brannowietz"))
+  tab.click("Pin them together")
+  expect stamp(tab) == ["Pinned"]
+  tab.click("Follow the lead")
+  expect tab.texts(css(".lead p")) == ["Went inland to lodge 2 years later."]
 }
 
 test "the right line is pinned with its companion, and the reasons are given" {
