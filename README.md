@@ -171,9 +171,9 @@ The proofs are about the rules alone. None covers what the page draws, or says t
 panic or loop. To *deal* a case is to make it from its number.
 
 **Winning.** Every deal checks that the heir is among the claimants, and that playing the true chain
-wins. It's proved that every case has passed that check. The rules for spending and wasting requests
-are proved, and so is that the pin that's chosen for a hint goes from the chain to a new record, which
-the player holds or can still request.
+wins. It's proved that every case has passed that check. The limit of ten requests, the free second
+reading and the rule for a wasted request are proved. So is that the pin that's chosen for a hint goes
+from the chain to a new record, which the player holds or can still request.
 
 It's only tested, in all 260 cases, that dealing ends, that each number keeps its case, and that each
 story matches its records. So is that a player who goes by the clues wins in the promised number of
